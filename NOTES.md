@@ -1,0 +1,15 @@
+# Notes
+
+## Open questions about the spec
+- **How wide is an integer?** The spec doesn't say. Entries are `u32`, which suits the ids that compilers and graph programs keep, and a value is "small" if it's below 2^31.
+- **Is a single small value always in the handle?** It can't be, or a list that went between one entry and two would move every time. So a list that has a block keeps one until it's empty or frozen.
+- **Is freeing an empty list's block a move?** Empty lists occupy no region bytes, so a list that goes between no entry and one large one takes a block and frees it each time. No entry is copied, so that isn't counted as a move.
+- **How do callers receive the updated handle?** In place: they pass it with `edit`. A handle can't be copied, so no stale one is left behind.
+
+## Rules that must always hold
+1. Every list has just the values that I put in it, in my order, however it has grown, shrunk, been split or joined, and whatever I've done to other lists.
+2. Freezing changes no list's values or order, and leaves no slack between or inside lists.
+3. An empty list occupies no region bytes.
+4. Appending and removing one entry by turns moves a list at most once.
+5. A list costs me a four-byte handle and its block, and it shrinks only once that block is down to a quarter full.
+6. A call that's refused changes no list.
