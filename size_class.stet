@@ -1,0 +1,39 @@
+// Decides how large a block each list gets, and when the list moves to another.
+
+// A block of class n has room for 2^n entries. There's no block for just one entry, since a list
+// that shrank into it would have to move again at its next append.
+pub type SizeClass = Int where 1 <= it <= max_class
+
+// The number of entries in a list that has a block.
+pub type Length = Int where 1 <= it <= 1 << max_class
+
+// A handle can address just under 2^31 entries, so a block of the next class would never fit.
+pub const max_class = 30
+
+pub fn capacity(class: SizeClass) -> Int { 1 << class }
+
+pub fn smallest_for(length: Length) -> SizeClass {
+  claim length <= capacity(result)
+  claim result == 1 or capacity(result) < 2 * length
+
+  max((length - 1).bit_width(), 1)
+}
+
+// Returns the class for a list that is in a block of `class`, and is growing to `length`.
+pub fn after_growth(class: SizeClass, length: Length) -> SizeClass {
+  claim length <= capacity(result)
+  claim if length <= capacity(class) { result == class } else { capacity(result) < 2 * length }
+
+  if length <= capacity(class) { class } else { smallest_for(length) }
+}
+
+// Returns the class for a list that is in a block of `class`, and has been cut down to `length`.
+// It stays until the block is only a quarter full, and its new block has room for another entry.
+pub fn after_removal(class: SizeClass, length: Length) -> SizeClass {
+  require length <= capacity(class)
+
+  claim length <= capacity(result) < 4 * length
+  claim if capacity(class) < 4 * length { result == class } else { length < capacity(result) }
+
+  if capacity(class) < 4 * length { class } else { smallest_for(length + 1) }
+}
