@@ -1,0 +1,57 @@
+test "small blocks lie side by side, with a page for each class" {
+  var region = Region.new(max_words)
+  starts = [1, 1, 3, 1, 3].map(class => region.allocate(class)?.start)
+  expect starts == [0, 2, 1024, 4, 1032]
+  expect region.words.size == 2048 and region.used_words == 22
+}
+
+test "a block that was released is used again" (class: TestClass) {
+  var region = Region.new(max_words)
+  block = try region.allocate(class)
+  region.release(block)
+  expect region.used_words == 0
+  expect region.allocate(class) == block
+}
+
+test "the region grows right up to its limit, and no further" {
+  var region = Region.new(3 * page_words)
+  expect region.allocate(12) is none
+  expect region.allocate(11) is not none
+  for _ in 0..4 { expect region.allocate(8) is not none }
+  expect region.allocate(8) is none and region.allocate(1) is none
+  expect region.words.size == 3 * page_words and region.used_words == 3 * page_words
+}
+
+// This has blocks that are smaller than a page, the same size, and larger.
+type TestClass = Int where 1 <= it <= 12
+type Step = allocate(TestClass) | release(u8)
+
+test "blocks never overlap, and every address leads to its own block" (steps: List<Step>) {
+  var region = Region.new(max_words), held = List<Block>()
+  for step in steps {
+    match step {
+      :allocate(class) => {
+        block = try region.allocate(class)
+        expect block.class == class and end_of(block) <= region.words.size
+        expect held.all(other => end_of(other) <= block.start or end_of(block) <= other.start)
+
+        // Its owner may write anything there.
+        region.words[block.start..end_of(block)].fill(7)
+        held.push(block)
+      }
+      :release(pick) => if not held.is_empty() {
+        region.release(held.remove(Int(pick) % held.size))
+      }
+    }
+
+    expect region.used_words == held.sum(block => 1 << block.class)
+  }
+
+  for block in held {
+    for address in Int(block.start)..end_of(block) {
+      expect region.block_at(u32(address)) == block and region.words[address] == 7
+    }
+  }
+}
+
+fn end_of(block: Block) -> Int { Int(block.start) + (1 << block.class) }
