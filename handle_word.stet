@@ -1,0 +1,50 @@
+// The four bytes of a handle.
+//
+//     0xxxxxxx …   a list of one small value, which is the word itself
+//     1xxxxxxx …   the address of one of the list's entries in a region
+//     11111111 …   the empty list
+import ./region { Address }
+
+const address_flag: u32 = 1 << 31
+const empty_bits: u32 = 0xffff_ffff
+
+pub type SmallValue = u32 where it < address_flag
+pub type Content = empty | single(SmallValue) | stored(Address)
+
+// This is an array so that a single value can be lent as a slice, like any other list.
+pub type Word { bits: [u32; 1] }
+
+pub fn Word.of(content: Content) -> Word {
+  claim result.content() == content
+
+  bits = match content {
+    :empty => empty_bits
+    :single(value) => value
+    :stored(address) => address_flag + address
+  }
+
+  Word { bits: [bits] }
+}
+
+// Returns a word that holds all of these values by itself, if one can.
+pub fn Word.holding(values: [u32]) -> Word? {
+  claim (result is not none) == (values.size == 0 or (values.size == 1 and values[0] < 1 << 31))
+  claim if result is some(word) {
+    word.content() is not :stored(_) and word.own_values() == values
+  }
+
+  match values {
+    [] => Word.of(:empty)
+    [value] if value < address_flag => Word.of(:single(value))
+    else => none
+  }
+}
+
+pub fn Word.content(self) -> Content {
+  bits = @bits[0]
+  if bits < address_flag { return :single(bits) }
+  if bits == empty_bits { :empty } else { :stored(bits - address_flag) }
+}
+
+// The values that the word itself holds, which is one or none.
+pub fn Word.own_values(self) -> [u32] { @bits[..Int(@bits[0] < address_flag)] }
