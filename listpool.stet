@@ -1,3 +1,117 @@
 // Holds millions of small, growable lists of u32 in one region, behind four-byte handles.
+//
+//     var pool = Pool.new(), edges = Handle.empty()
+//     pool.append(edit edges, 7)
+//     pool.append(edit edges, 9)
+//     for target in pool.values(edges) { Console.print("{target}") }
 
 pub module
+
+import ./handle_word { Word }
+import ./region { Block, Region }
+import ./size_class { Length, SizeClass }
+
+// The most that a handle can address, which is 4 KiB short of 8 GiB.
+pub const max_region_bytes = region.max_words * region.word_bytes
+
+pub type ByteLimit = Int where 0 <= it <= max_region_bytes
+
+// Stands for one list. A call that changes the list updates its handle, and a handle can't be
+// copied, so it's never out of date. Use it only with the pool that filled it. If you drop it
+// without clearing the list, its block stays in use.
+pub unique type Handle { word: Word }
+
+// A pool can't be copied either, since a handle could only follow one of the copies.
+pub unique type Pool { region: Region }
+
+// A list needed a new block, and the region couldn't grow by that much. No list was changed.
+pub data Full {}
+
+Full is Shown {
+  fn text(self) -> Text { "the list pool's region would grow past its max_bytes" }
+}
+
+// Returns a new list with no entries, which can be used with any pool.
+pub fn Handle.empty() -> Handle { Handle { word: Word.of(:empty) } }
+
+pub fn Handle.is_empty(self) -> Bool { @word.content() is :empty }
+
+// The region starts empty. It grows in pages of 4 KiB, and never past max_bytes.
+pub fn Pool.new(max_bytes: ByteLimit = max_region_bytes) -> Pool {
+  Pool { region: Region.new(max_bytes / region.word_bytes) }
+}
+
+// The size of the region, including its free blocks.
+pub fn Pool.region_bytes(self) -> Size { @region.words.size * region.word_bytes }
+
+// The size of all the blocks that lists have, including the room that's left in them.
+pub fn Pool.used_bytes(self) -> Size { @region.used_words * region.word_bytes }
+
+// Lends a list's entries in order, without copying them.
+pub fn Pool.values(self, list: Handle) -> [u32] {
+  :stored(last) = list.word.content() else return list.word.own_values()
+  @region.words[@region.block_at(last).start..last + 1]
+}
+
+// Returns how many entries the list's block has room for, or 0 if it has no block.
+pub fn Pool.capacity(self, list: Handle) -> Size {
+  :stored(last) = list.word.content() else return 0
+  size_class.capacity(@region.block_at(last).class)
+}
+
+pub fn Pool.append(edit self, edit list: Handle, value: u32) fails Full {
+  @extend(edit list, [value])
+}
+
+// Appends several values, and moves the list at most once.
+pub fn Pool.extend(edit self, edit list: Handle, values: [u32]) fails Full {
+  if values.is_empty() { return }
+  if list.is_empty() and Word.holding(values) is some(word) {
+    list.word = word
+    return
+  }
+
+  end = @lengthen(edit list, values.size).end()
+  @region.words[end - values.size..end].copy_from(values)
+}
+
+// Where a list's entries are in the region.
+type Span { block: Block, length: Length }
+
+fn Span.end(self) -> Int { @block.start + @length }
+
+fn Span.word(self) -> Word { Word.of(:stored(u32(@end() - 1))) }
+
+fn Pool.span_ending_at(self, last: region.Address) -> Span {
+  block = @region.block_at(last)
+  Span { block, length: last - block.start + 1 }
+}
+
+// Adds entries to the end of a list, for the caller to fill in. Afterward the list has a block.
+fn Pool.lengthen(edit self, edit list: Handle, more: Size) -> Span fails Full {
+  span = if list.word.content() is :stored(last) {
+    before = @span_ending_at(last)
+    length = Length.of(before.length + more) else fail Full {}
+    class = size_class.after_growth(before.block.class, length)
+    Span { block: @move_to_class(before, class) else fail Full {}, length }
+  } else {
+    own = list.word.own_values()
+    length = Length.of(own.size + more) else fail Full {}
+    block = @region.allocate(size_class.smallest_for(length)) else fail Full {}
+    if own is [value] { @region.words[block.start] = value }
+    Span { block, length }
+  }
+
+  list.word = span.word()
+  span
+}
+
+// Returns a block of this class that has the span's entries, which is their own block if that will
+// do. If there's no room for a new one, it returns none and they stay where they are.
+fn Pool.move_to_class(edit self, span: Span, class: SizeClass) -> Block? {
+  if class == span.block.class { return span.block }
+  block = try @region.allocate(class)
+  @region.words.copy_items(span.block.start, block.start, span.length)
+  @region.release(span.block)
+  block
+}
