@@ -75,6 +75,30 @@ pub fn Pool.extend(edit self, edit list: Handle, values: [u32]) fails Full {
   @region.words[end - values.size..end].copy_from(values)
 }
 
+// Removes the last entry and returns it, or returns none if the list is empty.
+pub fn Pool.pop(edit self, edit list: Handle) -> ignorable u32? {
+  values = @values(list)
+  value = try values.last()
+  @truncate(edit list, values.size - 1)
+  value
+}
+
+// Keeps at most the first `size` entries.
+pub fn Pool.truncate(edit self, edit list: Handle, size: Size) {
+  if size == 0 {
+    @clear(edit list)
+  } else if list.word.content() is :stored(last) {
+    span = @span_ending_at(last)
+    if size < span.length { @shorten(edit list, span.block, size) }
+  }
+}
+
+// Empties the list, and frees its block for another list to use.
+pub fn Pool.clear(edit self, edit list: Handle) {
+  if list.word.content() is :stored(last) { @region.release(@region.block_at(last)) }
+  list = Handle.empty()
+}
+
 // Where a list's entries are in the region.
 type Span { block: Block, length: Length }
 
@@ -104,6 +128,15 @@ fn Pool.lengthen(edit self, edit list: Handle, more: Size) -> Span fails Full {
 
   list.word = span.word()
   span
+}
+
+// Cuts a list down to the first entries of its block.
+fn Pool.shorten(edit self, edit list: Handle, block: Block, length: Length) {
+  class = size_class.after_removal(block.class, length)
+
+  // Removing is how a caller makes room, so in a full pool the list keeps the block that it has.
+  new_block = @move_to_class(Span { block, length }, class) else block
+  list.word = Span { block: new_block, length }.word()
 }
 
 // Returns a block of this class that has the span's entries, which is their own block if that will

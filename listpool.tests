@@ -56,3 +56,76 @@ test "a full pool refuses a list that needs a new block, and takes one that does
   expect pool.values(stored) == numbers(4) and pool.values(single) == [1]
   expect pool.region_bytes() == 4096 and pool.used_bytes() == 16
 }
+
+test "a list shrinks when its block is a quarter full, and has no block once it's empty" {
+  var pool = Pool.new(), list = Handle.empty(), capacities = List<Int>()
+  pool.extend(edit list, numbers(9))
+  for size in reverse 0..9 {
+    expect pool.pop(edit list) == u32(100 + size)
+    expect pool.values(list) == numbers(size)
+    capacities.push(pool.capacity(list))
+  }
+
+  expect capacities == [16, 16, 16, 16, 8, 8, 4, 2, 0]
+  expect pool.pop(edit list) is none and pool.used_bytes() == 0
+}
+
+test "truncating goes straight to a block that fits, and never lengthens a list" {
+  var pool = Pool.new(), list = Handle.empty()
+  pool.extend(edit list, numbers(3000))
+  pool.truncate(edit list, 3)
+  pool.truncate(edit list, each(3, 4))
+  expect pool.values(list) == numbers(3) and pool.used_bytes() == 16
+}
+
+test "a full pool still lets a list be cut down" {
+  var pool = Pool.new(max_bytes: 4096), list = Handle.empty()
+  pool.extend(edit list, numbers(1024))
+  pool.truncate(edit list, 2)
+  expect pool.values(list) == numbers(2) and pool.capacity(list) == 1024
+  pool.clear(edit list)
+  expect list.is_empty() and pool.used_bytes() == 0
+}
+
+test "a steady turnover of lists needs no more memory" {
+  var pool = Pool.new(), list = Handle.empty()
+  for _ in 0..1000 {
+    for value in numbers(8) { pool.append(edit list, value) }
+    pool.clear(edit list)
+  }
+
+  expect pool.region_bytes() == 3 * 4096  // That's a page each for blocks of 2, 4 and 8.
+}
+
+// Returns where a list's entries start, or none if they're in its handle.
+fn Pool.start_of(self, list: Handle) -> u32? {
+  :stored(last) = list.word.content() else return none
+  @region.block_at(last).start
+}
+
+// Appends and pops by turns, and counts the calls after which a remaining entry is somewhere else.
+fn Pool.count_moves(edit self, edit list: Handle, value: u32, append_first: Bool) -> Int {
+  var moves = 0
+  for turn in 0..8 {
+    start = @start_of(list)
+    was_empty = list.is_empty()
+    if (turn % 2 == 0) == append_first { @append(edit list, value) } else { @pop(edit list) }
+    if not was_empty and not list.is_empty() and @start_of(list) != start { moves += 1 }
+  }
+
+  moves
+}
+
+test "appending and removing by turns moves a list at most once, from any size and block" {
+  var pool = Pool.new(), list = Handle.empty()
+  value = each(1, large)
+  append_first = each(true, false)
+  for peak in 0..=70 {
+    for size in 0..=peak {
+      pool.extend(edit list, List.filled(peak, value))
+      pool.truncate(edit list, size)
+      expect pool.count_moves(edit list, value, append_first) <= 1
+      pool.clear(edit list)
+    }
+  }
+}
