@@ -47,6 +47,13 @@ pub fn Pool.region_bytes(self) -> Size { @region.words.size * region.word_bytes 
 // The size of all the blocks that lists have, including the room that's left in them.
 pub fn Pool.used_bytes(self) -> Size { @region.used_words * region.word_bytes }
 
+// Returns a new list with these values.
+pub fn Pool.list_of(edit self, values: [u32]) -> Handle fails Full {
+  var list = Handle.empty()
+  @extend(edit list, values)
+  list
+}
+
 // Lends a list's entries in order, without copying them.
 pub fn Pool.values(self, list: Handle) -> [u32] {
   :stored(last) = list.word.content() else return list.word.own_values()
@@ -73,6 +80,44 @@ pub fn Pool.extend(edit self, edit list: Handle, values: [u32]) fails Full {
 
   end = @lengthen(edit list, values.size).end()
   @region.words[end - values.size..end].copy_from(values)
+}
+
+// Puts a value at this position, and shifts the later entries up.
+pub fn Pool.insert(edit self, edit list: Handle, at: Int, value: u32) fails Full {
+  require 0 <= at <= @values(list).size
+
+  if list.is_empty() { return @append(edit list, value) }
+  span = @lengthen(edit list, 1)
+  address = span.block.start + at
+  @region.words.copy_items(address, address + 1, span.length - at - 1)
+  @region.words[address] = value
+}
+
+// Replaces the entry at this position. It only needs a new block if a large value replaces a list's
+// single small one.
+pub fn Pool.set(edit self, edit list: Handle, at: Int, value: u32) fails Full {
+  require 0 <= at < @values(list).size
+
+  if list.word.content() is :stored(last) {
+    @region.words[@region.block_at(last).start + at] = value
+  } else {
+    list = @list_of([value])
+  }
+}
+
+// Removes the entry at this position and returns it, and shifts the later entries down.
+pub fn Pool.remove(edit self, edit list: Handle, at: Int) -> ignorable u32 {
+  require 0 <= at < @values(list).size
+
+  value = @values(list)[at]
+  size = @values(list).size
+  if list.word.content() is :stored(last) {
+    address = @region.block_at(last).start + at
+    @region.words.copy_items(address + 1, address, last - address)
+  }
+
+  @truncate(edit list, size - 1)
+  value
 }
 
 // Removes the last entry and returns it, or returns none if the list is empty.

@@ -1,3 +1,6 @@
+import sim
+import tasks
+
 // The first value that's too large for a handle.
 const large: u32 = 1 << 31
 
@@ -128,4 +131,41 @@ test "appending and removing by turns moves a list at most once, from any size a
       pool.clear(edit list)
     }
   }
+}
+
+test "an entry can be inserted and removed at any position" {
+  size = each(0..=9)
+  at = each(0..=size)
+  value = each(1, large)
+  var pool = Pool.new(), list = pool.list_of(numbers(size))
+  pool.insert(edit list, at, value)
+  expect pool.values(list) == numbers(at) + [value] + numbers(size)[at..]
+  expect pool.remove(edit list, at) == value
+  expect pool.values(list) == numbers(size)
+}
+
+test "setting a single small value to a large one moves it out of the handle" {
+  var pool = Pool.new(), list = pool.list_of([1])
+  pool.set(edit list, 0, 2)
+  expect pool.values(list) == [2] and pool.used_bytes() == 0
+  pool.set(edit list, 0, large)
+  expect pool.values(list) == [large] and pool.used_bytes() == 8
+}
+
+type Misuse = insert | set | remove
+
+// The next list's block is right behind this one's, so the region's own bounds wouldn't stop these.
+test "a position outside the list panics" {
+  sim.allow_panics(1)
+  misuse = each(Misuse.all)
+  size = each(0..=4)
+  at = each(-1, if misuse is :insert { size + 1 } else { size })
+  expect tasks.isolated(() => {
+    var pool = Pool.new(), lists = List.filled_by(3, _ => pool.list_of(numbers(size)))
+    match misuse {
+      :insert => pool.insert(edit lists[1], at, 0)
+      :set => pool.set(edit lists[1], at, 0)
+      :remove => _ = pool.remove(edit lists[1], at)
+    }
+  }) fails tasks.StopReport { .. }
 }
