@@ -36,6 +36,9 @@ pub fn Handle.empty() -> Handle { Handle { word: Word.of(:empty) } }
 
 pub fn Handle.is_empty(self) -> Bool { @word.content() is :empty }
 
+// Moves the list to a new handle, and leaves this one empty.
+pub fn Handle.take(edit self) -> Handle { replace(edit self, Handle.empty()) }
+
 // The region starts empty. It grows in pages of 4 KiB, and never past max_bytes.
 pub fn Pool.new(max_bytes: ByteLimit = max_region_bytes) -> Pool {
   Pool { region: Region.new(max_bytes / region.word_bytes) }
@@ -144,6 +147,39 @@ pub fn Pool.clear(edit self, edit list: Handle) {
   list = Handle.empty()
 }
 
+// Leaves the first `at` entries in the list, and returns a new list with the rest.
+pub fn Pool.split(edit self, edit list: Handle, at: Int) -> Handle fails Full {
+  require 0 <= at <= @values(list).size
+
+  if at == 0 { return list.take() }
+  rest = @values(list)[at..]
+  var tail = Handle.empty()
+  if Word.holding(rest) is some(word) {
+    tail.word = word
+  } else {
+    @copy_to_end(list, rest.size, edit tail)
+  }
+
+  @truncate(edit list, at)
+  tail
+}
+
+// Moves all of other's entries to the end of the list, and leaves other empty.
+pub fn Pool.join(edit self, edit list: Handle, edit other: Handle) fails Full {
+  if list.is_empty() {
+    list = other.take()
+    return
+  }
+
+  match other.word.content() {
+    :empty => {}
+    :single(value) => @append(edit list, value)
+    :stored(_) => @copy_to_end(other, @values(other).size, edit list)
+  }
+
+  @clear(edit other)
+}
+
 // Where a list's entries are in the region.
 type Span { block: Block, length: Length }
 
@@ -173,6 +209,13 @@ fn Pool.lengthen(edit self, edit list: Handle, more: Size) -> Span fails Full {
 
   list.word = span.word()
   span
+}
+
+// Copies the last entries of a list that has a block to the end of another list.
+fn Pool.copy_to_end(edit self, source: Handle, count: Size, edit list: Handle) fails Full {
+  :stored(last) = source.word.content() else panic("the source has a block")
+  end = @lengthen(edit list, count).end()
+  @region.words.copy_items(last + 1 - count, end - count, count)
 }
 
 // Cuts a list down to the first entries of its block.

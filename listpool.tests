@@ -152,20 +152,47 @@ test "setting a single small value to a large one moves it out of the handle" {
   expect pool.values(list) == [large] and pool.used_bytes() == 8
 }
 
-type Misuse = insert | set | remove
+type Misuse = insert | set | remove | split
 
 // The next list's block is right behind this one's, so the region's own bounds wouldn't stop these.
 test "a position outside the list panics" {
   sim.allow_panics(1)
   misuse = each(Misuse.all)
   size = each(0..=4)
-  at = each(-1, if misuse is :insert { size + 1 } else { size })
+  at = each(-1, if misuse is :insert | :split { size + 1 } else { size })
   expect tasks.isolated(() => {
     var pool = Pool.new(), lists = List.filled_by(3, _ => pool.list_of(numbers(size)))
     match misuse {
       :insert => pool.insert(edit lists[1], at, 0)
       :set => pool.set(edit lists[1], at, 0)
       :remove => _ = pool.remove(edit lists[1], at)
+      :split => _ = pool.split(edit lists[1], at)
     }
   }) fails tasks.StopReport { .. }
+}
+
+test "a list can be split at any position, and joined again" {
+  values = List.filled_by(each(0..=9), i => u32(i))
+  at = each(0..=values.size)
+  var pool = Pool.new(), list = pool.list_of(values), tail = pool.split(edit list, at)
+  expect pool.values(list) == values[..at] and pool.values(tail) == values[at..]
+  pool.join(edit list, edit tail)
+  expect pool.values(list) == values and tail.is_empty()
+  expect pool.used_bytes() == 4 * pool.capacity(list)
+}
+
+test "one value that's split off goes in its handle, if it's small" {
+  var pool = Pool.new(), list = pool.list_of([1, 2, 3, large])
+  large_tail = pool.split(edit list, 3)
+  small_tail = pool.split(edit list, 2)
+  expect pool.values(large_tail) == [large] and pool.capacity(large_tail) == 2
+  expect pool.values(small_tail) == [3] and pool.capacity(small_tail) == 0
+}
+
+test "a split or a join that's refused leaves both lists as they were" {
+  var pool = Pool.new(max_bytes: 4096), list = pool.list_of([1, 2, 3, 4])
+  var other = pool.list_of([5, 6, 7])
+  expect pool.split(edit list, 2) fails Full {}
+  expect pool.join(edit list, edit other) fails Full {}
+  expect pool.values(list) == [1, 2, 3, 4] and pool.values(other) == [5, 6, 7]
 }
