@@ -1,0 +1,152 @@
+// Compares the pool, as a user sees it, with a plain list of lists.
+import listpool { Handle, Pool }
+import random
+
+// With so few lists, steps often meet the same one. A position is scaled to fit its list.
+const list_count = 4
+type Pick = Int where 0 <= it < list_count
+type Position = u16
+type Count = Int where 0 <= it <= 1500
+
+type Change =
+  | append(u32)
+  | extend(u32, Count)
+  | insert(Position, u32)
+  | set(Position, u32)
+  | remove(Position)
+  | pop
+  | truncate(Position)
+  | clear
+  | split_into(Pick, Position)
+  | join_from(Pick)
+
+data Step { pick: Pick, change: Change }
+
+type Trial { pool: Pool, lists: List<Handle>, model: List<List<u32>>, max_bytes: Int }
+
+fn Trial.new(max_bytes: listpool.ByteLimit) -> Trial {
+  lists = List.filled_by(list_count, _ => Handle.empty())
+  Trial { pool: Pool.new(max_bytes), lists, model: List.filled(list_count, []), max_bytes }
+}
+
+// Each change goes to the pool first, so the model is left as it was if the pool refuses.
+fn Trial.apply(edit self, pick: Pick, change: Change) {
+  size = @model[pick].size
+  match change {
+    :append(value) => {
+      @pool.append(edit @lists[pick], value)
+      @model[pick].push(value)
+    }
+    :extend(first, count) => {
+      values = List.filled_by(count, i => first +% u32(i))
+      @pool.extend(edit @lists[pick], values)
+      @model[pick].extend(values)
+    }
+    :insert(position, value) => {
+      @pool.insert(edit @lists[pick], position % (size + 1), value)
+      @model[pick].insert(position % (size + 1), value)
+    }
+    :set(position, value) => if size > 0 {
+      @pool.set(edit @lists[pick], position % size, value)
+      @model[pick][position % size] = value
+    }
+    :remove(position) => if size > 0 {
+      expect @pool.remove(edit @lists[pick], position % size)
+        == @model[pick].remove(position % size)
+    }
+    :pop => expect @pool.pop(edit @lists[pick]) == @model[pick].pop()
+    :truncate(position) => {
+      @pool.truncate(edit @lists[pick], position % (size + 2))
+      @model[pick].truncate(position % (size + 2))
+    }
+    :clear => {
+      @pool.clear(edit @lists[pick])
+      @model[pick].clear()
+    }
+    :split_into(other, position) => {
+      tail = @pool.split(edit @lists[pick], position % (size + 1))
+      @pool.clear(edit @lists[other])
+      @lists[other] = tail
+      model_tail = @model[pick].split_off(position % (size + 1))
+      @model[other] = model_tail
+    }
+    :join_from(other) => if other != pick {
+      @lists.edit_two(pick, other, (edit list, edit rest) => @pool.join(edit list, edit rest))
+      @model.edit_two(pick, other, (edit list, edit rest) => list.append(rest.take()))
+    }
+  }
+}
+
+// Takes a step and checks every list. It returns false if the pool refused the step.
+fn Trial.run(edit self, step: Step) -> Bool {
+  was_taken = {
+    @apply(step.pick, step.change)
+    true
+  } catch listpool.Full(_) {
+    false
+  }
+
+  for i, list in @lists {
+    expect @pool.values(list) == @model[i] and list.is_empty() == @model[i].is_empty()
+    expect not list.is_empty() or @pool.capacity(list) == 0
+  }
+
+  // No block is lost, and none has anything in it but entries and room for more.
+  expect @pool.used_bytes() == 4 * @lists.sum(list => Int(@pool.capacity(list)))
+  expect @pool.used_bytes() <= @pool.region_bytes() <= @max_bytes
+  was_taken
+}
+
+// Whether every block is a power of two, and more than a quarter full.
+fn Trial.has_no_sparse_block(self) -> Bool {
+  @lists.all(list => {
+    capacity = @pool.capacity(list)
+    capacity == 0 or (capacity.is_power_of_two() and capacity < 4 * @pool.values(list).size)
+  })
+}
+
+test "a pool agrees with plain lists" (steps: List<Step>) {
+  var trial = Trial.new(listpool.max_region_bytes)
+  for step in steps { expect trial.run(step) and trial.has_no_sparse_block() }
+}
+
+test "a pool that runs out of room changes nothing when it refuses" (
+  limit: u16,
+  steps: List<Step>,
+) {
+  var trial = Trial.new(limit / 2)
+  for step in steps { _ = trial.run(step) }
+}
+
+// Half of the values fit in a handle, and the lists stay short, so they often change class.
+fn random_step(edit rng: random.Rng) -> Step {
+  value = u32(rng.below(1 << 32))
+  position = u16(rng.below(1 << 16))
+  other = rng.below(list_count)
+  change: Change = match rng.below(14) {
+    0..=2 => :append(value)
+    3 => :extend(value, rng.below(20))
+    4 => :insert(position, value)
+    5 => :set(position, value)
+    6 | 7 => :remove(position)
+    8 | 9 => :pop
+    10 => :truncate(position)
+    11 => :clear
+    12 => :split_into(other, position)
+    else => :join_from(other)
+  }
+
+  Step { pick: rng.below(list_count), change }
+}
+
+test "a long run agrees with plain lists, with and without enough room" (seed: u32) {
+  var rng = random.new(seed), refusals = 0
+  var roomy = Trial.new(listpool.max_region_bytes), cramped = Trial.new(3 * 4096)
+  for _ in 0..2000 {
+    step = random_step(edit rng)
+    expect roomy.run(step) and roomy.has_no_sparse_block()
+    if not cramped.run(step) { refusals += 1 }
+  }
+
+  expect refusals > 0
+}
