@@ -8,6 +8,7 @@
 pub module
 
 import ./handle_word { Word }
+import ./packed_region { PackedRegion }
 import ./region { Block, Region }
 import ./size_class { Length, SizeClass }
 
@@ -23,6 +24,12 @@ pub unique type Handle { word: Word }
 
 // A pool can't be copied either, since a handle could only follow one of the copies.
 pub unique type Pool { region: Region }
+
+// Stands for one list in the FrozenPool that it came with. Nothing changes there, so it's a plain
+// value that can be copied.
+pub type FrozenHandle { word: Word }
+
+pub type FrozenPool { region: PackedRegion }
 
 // A list needed a new block, and the region couldn't grow by that much. No list was changed.
 pub data Full {}
@@ -179,6 +186,33 @@ pub fn Pool.join(edit self, edit list: Handle, edit other: Handle) fails Full {
 
   @clear(edit other)
 }
+
+// Ends the pool, and packs these lists end to end in a read-only one. It returns their new handles
+// in the same order. Pass every list that you still need, since the others go with the old pool.
+pub fn Pool.freeze(take self, take lists: List<Handle>) -> (FrozenPool, List<FrozenHandle>) {
+  var total_words = 0
+  for list in lists {
+    values = @values(list)
+    if Word.holding(values) is none { total_words += values.size }
+  }
+
+  var packed = PackedRegion.new(total_words)
+  handles = lists.map(list => {
+    values = @values(list)
+    FrozenHandle { word: Word.holding(values) else Word.of(:stored(packed.add(values))) }
+  })
+
+  (FrozenPool { region: packed }, handles)
+}
+
+// Lends a list's entries in order, without copying them.
+pub fn FrozenPool.values(self, list: FrozenHandle) -> [u32] {
+  :stored(start) = list.word.content() else return list.word.own_values()
+  @region.list_at(start)
+}
+
+// The size of the region, which is four bytes for each entry that isn't in a handle.
+pub fn FrozenPool.region_bytes(self) -> Size { @region.words.size * region.word_bytes }
 
 // Where a list's entries are in the region.
 type Span { block: Block, length: Length }

@@ -196,3 +196,21 @@ test "a split or a join that's refused leaves both lists as they were" {
   expect pool.join(edit list, edit other) fails Full {}
   expect pool.values(list) == [1, 2, 3, 4] and pool.values(other) == [5, 6, 7]
 }
+
+test "freezing leaves just the entries, in the order of the handles" {
+  var pool = Pool.new(), shrunk = pool.list_of([5, 6])
+  pool.pop(edit shrunk)
+  _ = pool.list_of([9, 9, 9])  // Its handle is dropped.
+  long = pool.list_of(numbers(5))
+  lists: List<Handle> = [pool.list_of([1, 2]), Handle.empty(), shrunk, pool.list_of([large]), long]
+
+  (frozen, handles) = pool.freeze(lists)
+  expect handles.map(list => copy frozen.values(list)) == [[1, 2], [], [5], [large], numbers(5)]
+  expect frozen.region.words == [1, 2, large] + numbers(5)
+  expect frozen.region_bytes() == 32
+}
+
+test "a pool with no lists can be frozen" {
+  (frozen, handles) = Pool.new().freeze([])
+  expect frozen.region_bytes() == 0 and handles.is_empty()
+}

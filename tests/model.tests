@@ -105,9 +105,19 @@ fn Trial.has_no_sparse_block(self) -> Bool {
   })
 }
 
+fn Trial.check_freeze(take self) {
+  Trial { pool, lists, model, .. } = take self
+  (frozen, handles) = pool.freeze(lists)
+  expect handles.map(handle => copy frozen.values(handle)) == model
+
+  in_region = model.filter(list => list.size > 1 or list.any(value => value >= 1 << 31))
+  expect frozen.region_bytes() == 4 * in_region.sum(list => Int(list.size))
+}
+
 test "a pool agrees with plain lists" (steps: List<Step>) {
   var trial = Trial.new(listpool.max_region_bytes)
   for step in steps { expect trial.run(step) and trial.has_no_sparse_block() }
+  trial.check_freeze()
 }
 
 test "a pool that runs out of room changes nothing when it refuses" (
@@ -116,6 +126,7 @@ test "a pool that runs out of room changes nothing when it refuses" (
 ) {
   var trial = Trial.new(limit / 2)
   for step in steps { _ = trial.run(step) }
+  trial.check_freeze()
 }
 
 // Half of the values fit in a handle, and the lists stay short, so they often change class.
@@ -149,4 +160,6 @@ test "a long run agrees with plain lists, with and without enough room" (seed: u
   }
 
   expect refusals > 0
+  roomy.check_freeze()
+  cramped.check_freeze()
 }
