@@ -20,7 +20,7 @@ pub fn Word.of(content: Content) -> Word {
   bits = match content {
     :empty => empty_bits
     :single(value) => value
-    :stored(address) => address_flag + address
+    :stored(address) => address_flag + u32(address)
   }
 
   Word { bits: [bits] }
@@ -44,6 +44,17 @@ pub fn Word.content(self) -> Content {
   bits = @bits[0]
   if bits < address_flag { return :single(bits) }
   if bits == empty_bits { :empty } else { :stored(bits - address_flag) }
+}
+
+// This is the one question that most calls ask, and it takes a single comparison.
+pub fn Word.address(self) -> Address? {
+  claim if result is some(address) {
+    @content() == :stored(address)
+  } else {
+    @content() is not :stored(_)
+  }
+
+  Address.of(Int(@bits[0]) - address_flag)
 }
 
 // The values that the word itself holds, which is one or none.

@@ -65,19 +65,24 @@ pub fn Pool.list_of(edit self, values: [u32]) -> Handle fails Full {
 }
 
 // Lends a list's entries in order, without copying them.
-pub fn Pool.values(self, list: Handle) -> [u32] {
-  :stored(last) = list.word.content() else return list.word.own_values()
+pub inline fn Pool.values(self, list: Handle) -> [u32] {
+  last = list.word.address() else return list.word.own_values()
   @region.words[@region.block_at(last).start..last + 1]
 }
 
 // Returns how many entries the list's block has room for, or 0 if it has no block.
 pub fn Pool.capacity(self, list: Handle) -> Size {
-  :stored(last) = list.word.content() else return 0
+  last = list.word.address() else return 0
   size_class.capacity(@region.block_at(last).class)
 }
 
-pub fn Pool.append(edit self, edit list: Handle, value: u32) fails Full {
-  @extend(edit list, [value])
+pub inline fn Pool.append(edit self, edit list: Handle, value: u32) fails Full {
+  if list.word.address() is some(last) and @span_ending_at(last).has_room() {
+    @region.words[last + 1] = value
+    list.word = Word.of(:stored(last + 1))
+  } else {
+    @extend(edit list, [value])
+  }
 }
 
 // Appends several values, and moves the list at most once.
@@ -96,11 +101,12 @@ pub fn Pool.extend(edit self, edit list: Handle, values: [u32]) fails Full {
 pub fn Pool.insert(edit self, edit list: Handle, at: Int, value: u32) fails Full {
   require 0 <= at <= @values(list).size
 
-  if list.is_empty() { return @append(edit list, value) }
-  span = @lengthen(edit list, 1)
-  address = span.block.start + at
-  @region.words.copy_items(address, address + 1, span.length - at - 1)
-  @region.words[address] = value
+  later_count = @values(list).size - at
+  @append(edit list, value)
+  last = list.word.address() else return  // Otherwise the value is all that the list has.
+  edit entries = @region.words[last - later_count..last + 1]
+  shift_up(edit entries)
+  entries[0] = value
 }
 
 // Replaces the entry at this position. It only needs a new block if a large value replaces a list's
@@ -108,7 +114,7 @@ pub fn Pool.insert(edit self, edit list: Handle, at: Int, value: u32) fails Full
 pub fn Pool.set(edit self, edit list: Handle, at: Int, value: u32) fails Full {
   require 0 <= at < @values(list).size
 
-  if list.word.content() is :stored(last) {
+  if list.word.address() is some(last) {
     @region.words[@region.block_at(last).start + at] = value
   } else {
     list = @list_of([value])
@@ -119,22 +125,20 @@ pub fn Pool.set(edit self, edit list: Handle, at: Int, value: u32) fails Full {
 pub fn Pool.remove(edit self, edit list: Handle, at: Int) -> ignorable u32 {
   require 0 <= at < @values(list).size
 
-  value = @values(list)[at]
-  size = @values(list).size
-  if list.word.content() is :stored(last) {
-    address = @region.block_at(last).start + at
-    @region.words.copy_items(address + 1, address, last - address)
-  }
-
-  @truncate(edit list, size - 1)
+  last = list.word.address() else return list.take().word.own_values()[at]
+  span = @span_ending_at(last)
+  edit entries = @region.words[span.block.start + at..span.end()]
+  value = entries[0]
+  shift_down(edit entries)
+  @drop_last(edit list, span)
   value
 }
 
 // Removes the last entry and returns it, or returns none if the list is empty.
-pub fn Pool.pop(edit self, edit list: Handle) -> ignorable u32? {
-  values = @values(list)
-  value = try values.last()
-  @truncate(edit list, values.size - 1)
+pub inline fn Pool.pop(edit self, edit list: Handle) -> ignorable u32? {
+  last = list.word.address() else return list.take().word.own_values().first()
+  value = @region.words[last]
+  @drop_last(edit list, @span_ending_at(last))
   value
 }
 
@@ -142,7 +146,7 @@ pub fn Pool.pop(edit self, edit list: Handle) -> ignorable u32? {
 pub fn Pool.truncate(edit self, edit list: Handle, size: Size) {
   if size == 0 {
     @clear(edit list)
-  } else if list.word.content() is :stored(last) {
+  } else if list.word.address() is some(last) {
     span = @span_ending_at(last)
     if size < span.length { @shorten(edit list, span.block, size) }
   }
@@ -150,7 +154,7 @@ pub fn Pool.truncate(edit self, edit list: Handle, size: Size) {
 
 // Empties the list, and frees its block for another list to use.
 pub fn Pool.clear(edit self, edit list: Handle) {
-  if list.word.content() is :stored(last) { @region.release(@region.block_at(last)) }
+  if list.word.address() is some(last) { @region.release(@region.block_at(last)) }
   list = Handle.empty()
 }
 
@@ -206,8 +210,8 @@ pub fn Pool.freeze(take self, take lists: List<Handle>) -> (FrozenPool, List<Fro
 }
 
 // Lends a list's entries in order, without copying them.
-pub fn FrozenPool.values(self, list: FrozenHandle) -> [u32] {
-  :stored(start) = list.word.content() else return list.word.own_values()
+pub inline fn FrozenPool.values(self, list: FrozenHandle) -> [u32] {
+  start = list.word.address() else return list.word.own_values()
   @region.list_at(start)
 }
 
@@ -219,16 +223,20 @@ type Span { block: Block, length: Length }
 
 fn Span.end(self) -> Int { @block.start + @length }
 
-fn Span.word(self) -> Word { Word.of(:stored(u32(@end() - 1))) }
+fn Span.last(self) -> Int { @end() - 1 }
 
-fn Pool.span_ending_at(self, last: region.Address) -> Span {
+fn Span.has_room(self) -> Bool { size_class.fits(@block.class, @length + 1) }
+
+fn Span.word(self) -> Word { Word.of(:stored(@last())) }
+
+inline fn Pool.span_ending_at(self, last: region.Address) -> Span {
   block = @region.block_at(last)
   Span { block, length: last - block.start + 1 }
 }
 
 // Adds entries to the end of a list, for the caller to fill in. Afterward the list has a block.
 fn Pool.lengthen(edit self, edit list: Handle, more: Size) -> Span fails Full {
-  span = if list.word.content() is :stored(last) {
+  span = if list.word.address() is some(last) {
     before = @span_ending_at(last)
     length = Length.of(before.length + more) else fail Full {}
     class = size_class.after_growth(before.block.class, length)
@@ -247,9 +255,18 @@ fn Pool.lengthen(edit self, edit list: Handle, more: Size) -> Span fails Full {
 
 // Copies the last entries of a list that has a block to the end of another list.
 fn Pool.copy_to_end(edit self, source: Handle, count: Size, edit list: Handle) fails Full {
-  :stored(last) = source.word.content() else panic("the source has a block")
+  last = source.word.address() else panic("the source has a block")
   end = @lengthen(edit list, count).end()
   @region.words.copy_items(last + 1 - count, end - count, count)
+}
+
+// Takes the last entry off a list. Most calls only have to change the handle.
+inline fn Pool.drop_last(edit self, edit list: Handle, span: Span) {
+  if size_class.is_sparse(span.block.class, span.length - 1) {
+    @truncate(edit list, span.length - 1)
+  } else {
+    list.word = Word.of(:stored(span.last() - 1))
+  }
 }
 
 // Cuts a list down to the first entries of its block.
@@ -269,4 +286,25 @@ fn Pool.move_to_class(edit self, span: Span, class: SizeClass) -> Block? {
   @region.words.copy_items(span.block.start, block.start, span.length)
   @region.release(span.block)
   block
+}
+
+// Up to this many entries, a loop shifts them faster than a bulk copy does.
+const short_shift = 16
+
+// Moves each entry up by one, over the last.
+inline fn shift_up(edit entries: [u32]) {
+  if entries.size > short_shift {
+    entries.copy_items(0, 1, entries.size - 1)
+  } else {
+    for i in reverse 1..entries.size { entries[i] = entries[i - 1] }
+  }
+}
+
+// Moves each entry down by one, over the first.
+inline fn shift_down(edit entries: [u32]) {
+  if entries.size > short_shift {
+    entries.copy_items(1, 0, entries.size - 1)
+  } else {
+    for i in 1..entries.size { entries[i - 1] = entries[i] }
+  }
 }

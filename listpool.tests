@@ -101,10 +101,7 @@ test "a steady turnover of lists needs no more memory" {
 }
 
 // Returns where a list's entries start, or none if they're in its handle.
-fn Pool.start_of(self, list: Handle) -> u32? {
-  :stored(last) = list.word.content() else return none
-  @region.block_at(last).start
-}
+fn Pool.start_of(self, list: Handle) -> Int? { @region.block_at(try list.word.address()).start }
 
 // Appends and pops by turns, and counts the calls after which a remaining entry is somewhere else.
 fn Pool.count_moves(edit self, edit list: Handle, value: u32, append_first: Bool) -> Int {
@@ -134,7 +131,7 @@ test "appending and removing by turns moves a list at most once, from any size a
 }
 
 test "an entry can be inserted and removed at any position" {
-  size = each(0..=9)
+  size = each(0..=short_shift + 2)
   at = each(0..=size)
   value = each(1, large)
   var pool = Pool.new(), list = pool.list_of(numbers(size))

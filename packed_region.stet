@@ -35,10 +35,10 @@ pub fn PackedRegion.add(edit self, values: [u32]) -> Address {
   last = @words.size - 1
   @last_marks[last / group_words] |= u64(1) << (last % group_words)
   @last_ends[start / group_words] = u32(@words.size)
-  u32(start)
+  start
 }
 
-pub fn PackedRegion.list_at(self, start: Address) -> [u32] {
+pub inline fn PackedRegion.list_at(self, start: Address) -> [u32] {
   group = start / group_words
   marks = @last_marks[group] >> (start % group_words)
   end = if marks == 0 { Int(@last_ends[group]) } else { start + marks.trailing_zeros() + 1 }

@@ -14,15 +14,16 @@ pub const page_words = 1024
 // A handle has 31 bits for an address, and the highest of them stands for the empty list.
 pub const max_words = (1 << 31) - page_words
 
-pub type Address = u32 where it < max_words
+pub type Address = Int where 0 <= it < (1 << 31) - 1
 
 // Ends a chain of free blocks.
 const no_block: u32 = 0xffff_ffff
 
-pub data Block { start: Address, class: SizeClass }
+pub data Block { start: Int, class: SizeClass }
 
-// What each page knows about the run that it's part of.
-type Page { run_start: Address, class: u8 }
+// What each page knows about the run that it's part of. Every call reads one, so it's kept small.
+type Page { run_start: u32, class: PageClass }
+type PageClass = u8 where 1 <= it <= size_class.max_class
 
 pub type Region {
   pub words: List<u32> = [],
@@ -42,9 +43,9 @@ pub fn Region.new(word_limit: Size) -> Region {
   Region { word_limit }
 }
 
-pub fn Region.block_at(self, address: Address) -> Block {
+pub inline fn Region.block_at(self, address: Address) -> Block {
   page = @pages[address / page_words]
-  offset_in_block = (address - page.run_start) & ((1 << page.class) - 1)
+  offset_in_block = (address - page.run_start) & (size_class.capacity(page.class) - 1)
   Block { start: address - offset_in_block, class: page.class }
 }
 
@@ -75,7 +76,7 @@ fn Region.add_run(edit self, class: SizeClass) -> Bool {
 
   // They're linked last to first, so that lists made one after another lie side by side.
   for number in reverse 0..run_words / capacity {
-    @link_as_free(Block { start: u32(run_start + number * capacity), class })
+    @link_as_free(Block { start: run_start + number * capacity, class })
   }
 
   true
@@ -83,5 +84,5 @@ fn Region.add_run(edit self, class: SizeClass) -> Bool {
 
 fn Region.link_as_free(edit self, block: Block) {
   @words[block.start] = @first_free[block.class]
-  @first_free[block.class] = block.start
+  @first_free[block.class] = u32(block.start)
 }

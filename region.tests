@@ -48,10 +48,10 @@ test "blocks never overlap, and every address leads to its own block" (steps: Li
   }
 
   for block in held {
-    for address in Int(block.start)..end_of(block) {
-      expect region.block_at(u32(address)) == block and region.words[address] == 7
+    for address in block.start..end_of(block) {
+      expect region.block_at(address) == block and region.words[address] == 7
     }
   }
 }
 
-fn end_of(block: Block) -> Int { Int(block.start) + (1 << block.class) }
+fn end_of(block: Block) -> Int { block.start + (1 << block.class) }

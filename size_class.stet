@@ -19,21 +19,26 @@ pub fn smallest_for(length: Length) -> SizeClass {
   max((length - 1).bit_width(), 1)
 }
 
+pub fn fits(class: SizeClass, length: Size) -> Bool { length <= capacity(class) }
+
+// A list leaves a block that's no more than a quarter full.
+pub fn is_sparse(class: SizeClass, length: Size) -> Bool { 4 * length <= capacity(class) }
+
 // Returns the class for a list that is in a block of `class`, and is growing to `length`.
 pub fn after_growth(class: SizeClass, length: Length) -> SizeClass {
   claim length <= capacity(result)
   claim if length <= capacity(class) { result == class } else { capacity(result) < 2 * length }
 
-  if length <= capacity(class) { class } else { smallest_for(length) }
+  if fits(class, length) { class } else { smallest_for(length) }
 }
 
 // Returns the class for a list that is in a block of `class`, and has been cut down to `length`.
-// It stays until the block is only a quarter full, and its new block has room for another entry.
+// A new block has room for another entry, so that the next append doesn't move the list back.
 pub fn after_removal(class: SizeClass, length: Length) -> SizeClass {
   require length <= capacity(class)
 
   claim length <= capacity(result) < 4 * length
   claim if capacity(class) < 4 * length { result == class } else { length < capacity(result) }
 
-  if capacity(class) < 4 * length { class } else { smallest_for(length + 1) }
+  if is_sparse(class, length) { smallest_for(length + 1) } else { class }
 }
