@@ -1,0 +1,49 @@
+// Fills the largest region that handles can address, with the longest list and then short ones, and
+// freezes it. It needs about 18 GB of memory.
+import listpool { Full, Handle, Pool }
+
+const longest = 1 << 30
+
+fn check(holds: Bool, what: Str) {
+  if not holds { panic("expected that {what}") }
+}
+
+fn can_append(edit pool: Pool, edit list: Handle) -> Bool {
+  pool.append(edit list, 0) catch Full(_) { return false }
+  true
+}
+
+// The first list is the longest one, and each of the others has eight entries.
+fn values_of(number: Int) -> List<u32> {
+  List.filled_by(if number == 0 { longest } else { 8 }, at => u32(number + at))
+}
+
+fn is_right(number: Int, values: [u32]) -> Bool {
+  for at, value in values {
+    if value != number + at { return false }
+  }
+
+  values.size == if number == 0 { longest } else { 8 }
+}
+
+fn main() {
+  var pool = Pool.new(), lists = List<Handle>()
+  loop {
+    list = pool.list_of(values_of(lists.size)) catch Full(_) { break }
+    lists.push(list)
+  }
+
+  check(pool.used_bytes() == listpool.max_region_bytes, "every byte of the region is used")
+  check(not can_append(edit pool, edit lists[0]), "the longest list can't grow")
+  check(not can_append(edit pool, edit lists[lists.size - 1]), "the last list can't move")
+  for number, list in lists {
+    check(is_right(number, pool.values(list)), "each list is intact")
+  }
+
+  (frozen, handles) = pool.freeze(lists)
+  for number, list in handles {
+    check(is_right(number, frozen.values(list)), "freezing kept it")
+  }
+
+  Console.print("{handles.size.with_commas()} lists in {frozen.region_bytes().with_commas()} bytes")
+}
