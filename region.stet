@@ -4,7 +4,6 @@
 // small blocks, or one block of several pages. So any address leads, by its page, to the block that
 // it's in. That is why a block needs no header. The address of a list's last entry says where the
 // list starts, how long it is and how much room it has.
-import hint
 import ./size_class { SizeClass }
 
 // The region is addressed in words of four bytes, each of which can hold an entry.
@@ -65,7 +64,6 @@ pub fn Region.release(edit self, block: Block) {
 
 // Grows the region by a run of free blocks, or returns false if that would pass its limit.
 fn Region.add_run(edit self, class: SizeClass) -> Bool {
-  hint.no_inline()
   capacity = size_class.capacity(class)
   run_words = max(capacity, page_words)
   run_start = @words.size
