@@ -10,7 +10,11 @@ pub type Length = Int where 1 <= it <= 1 << max_class
 // A handle can address just under 2^31 entries, so a block of the next class would never fit.
 pub const max_class = 30
 
-pub fn capacity(class: SizeClass) -> Int { 1 << class }
+pub fn capacity(class: SizeClass) -> Int {
+  claim result >= 2 and result.is_power_of_two()
+
+  1 << class
+}
 
 pub fn smallest_for(length: Length) -> SizeClass {
   claim length <= capacity(result)
