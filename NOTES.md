@@ -13,3 +13,8 @@
 4. Appending and removing one entry by turns moves a list at most once.
 5. A list costs me a four-byte handle and its block, and it shrinks only once that block is down to a quarter full.
 6. A call that's refused changes no list.
+
+## Other rules
+- In a pool that has no room for a smaller block, a list that's cut down keeps its larger one, and tries again at its next removal.
+- `max_bytes` is in effect rounded down to whole pages, and each size class in use takes at least one page.
+- The region's bytes are held as 32-bit words, so that a list can be lent as a slice.
