@@ -97,6 +97,37 @@ fn Trial.run(edit self, step: Step) -> Bool {
   was_taken
 }
 
+// The plain rule for a list's capacity, from what that was before the list came to these values.
+fn plain_capacity(before: Int, values: [u32]) -> Int {
+  if values.is_empty() or (before == 0 and values.size == 1 and values[0] < 1 << 31) { return 0 }
+  if values.size <= before < 4 * values.size { return before }
+
+  needed = if values.size > before { values.size } else { values.size + 1 }
+  var capacity = 2
+  while capacity < needed { capacity *= 2 }
+  capacity
+}
+
+// Takes a step for which there's room, and checks that each list has the block that it should.
+fn Trial.run_with_room(edit self, step: Step) {
+  var before = @lists.map(list => Int(@pool.capacity(list)))
+  size = @model[step.pick].size
+
+  // A list that changes hands whole keeps its block.
+  match step.change {
+    :split_into(other, position) => {
+      before[other] = if position % (size + 1) == 0 { before[step.pick] } else { 0 }
+    }
+    :join_from(other) => if size == 0 { before[step.pick] = before[other] }
+    else => {}
+  }
+
+  expect @run(step) and @has_no_sparse_block()
+  for i, list in @lists {
+    expect @pool.capacity(list) == plain_capacity(before[i], @model[i])
+  }
+}
+
 // Whether every block is a power of two, and more than a quarter full.
 fn Trial.has_no_sparse_block(self) -> Bool {
   @lists.all(list => {
@@ -116,7 +147,7 @@ fn Trial.check_freeze(take self) {
 
 test "a pool agrees with plain lists" (steps: List<Step>) {
   var trial = Trial.new(listpool.max_region_bytes)
-  for step in steps { expect trial.run(step) and trial.has_no_sparse_block() }
+  for step in steps { trial.run_with_room(step) }
   trial.check_freeze()
 }
 
@@ -155,7 +186,7 @@ test "a long run agrees with plain lists, with and without enough room" (seed: u
   var roomy = Trial.new(listpool.max_region_bytes), cramped = Trial.new(3 * 4096)
   for _ in 0..2000 {
     step = random_step(edit rng)
-    expect roomy.run(step) and roomy.has_no_sparse_block()
+    roomy.run_with_room(step)
     if not cramped.run(step) { refusals += 1 }
   }
 
