@@ -57,5 +57,17 @@ pub fn Word.address(self) -> Address? {
   Address.of(Int(@bits[0]) - address_flag)
 }
 
+// The address, or a number past the end of every region if there's none. So the comparison that
+// checks it against a region also tells whether the list has a block.
+pub fn Word.possible_address(self) -> u32 {
+  tested claim if @content() is :stored(address) {
+    result == address
+  } else {
+    result >= region.max_words
+  }
+
+  @bits[0] ^ address_flag
+}
+
 // The values that the word itself holds, which is one or none.
 pub fn Word.own_values(self) -> [u32] { @bits[..Int(@bits[0] < address_flag)] }

@@ -10,7 +10,7 @@ pub module
 import ./handle_word { Word }
 import ./packed_region { PackedRegion }
 import ./region { Block, Region }
-import ./size_class { Length, SizeClass }
+import ./size_class { Length }
 
 // The most that a handle can address, which is 4 KiB short of 8 GiB.
 pub const max_region_bytes = region.max_words * region.word_bytes
@@ -55,7 +55,7 @@ pub fn Pool.new(max_bytes: ByteLimit = max_region_bytes) -> Pool {
 pub fn Pool.region_bytes(self) -> Size { @region.words.size * region.word_bytes }
 
 // The size of all the blocks that lists have, including the room that's left in them.
-pub fn Pool.used_bytes(self) -> Size { @region.used_words * region.word_bytes }
+pub fn Pool.used_bytes(self) -> Size { @region.used_words() * region.word_bytes }
 
 // Returns a new list with these values.
 pub fn Pool.list_of(edit self, values: [u32]) -> Handle fails Full {
@@ -66,23 +66,18 @@ pub fn Pool.list_of(edit self, values: [u32]) -> Handle fails Full {
 
 // Lends a list's entries in order, without copying them.
 pub inline fn Pool.values(self, list: Handle) -> [u32] {
-  last = list.word.address() else return list.word.own_values()
-  @region.words[@region.block_at(last).start..last + 1]
+  span = @span_of(list) else return list.word.own_values()
+  @region.words[span.start()..span.end()]
 }
 
 // Returns how many entries the list's block has room for, or 0 if it has no block.
 pub fn Pool.capacity(self, list: Handle) -> Size {
-  last = list.word.address() else return 0
-  size_class.capacity(@region.block_at(last).class)
+  span = @span_of(list) else return 0
+  span.block.capacity()
 }
 
 pub inline fn Pool.append(edit self, edit list: Handle, value: u32) fails Full {
-  if list.word.address() is some(last) and @span_ending_at(last).has_room() {
-    @region.words[last + 1] = value
-    list.word = Word.of(:stored(last + 1))
-  } else {
-    @extend(edit list, [value])
-  }
+  if not @append_quickly(edit list, value) { @append_slowly(edit list, value) }
 }
 
 // Appends several values, and moves the list at most once.
@@ -93,20 +88,23 @@ pub fn Pool.extend(edit self, edit list: Handle, values: [u32]) fails Full {
     return
   }
 
-  end = @lengthen(edit list, values.size).end()
+  end = @lengthen(edit list, values.size)
   @region.words[end - values.size..end].copy_from(values)
 }
 
 // Puts a value at this position, and shifts the later entries up.
-pub fn Pool.insert(edit self, edit list: Handle, at: Int, value: u32) fails Full {
+pub inline fn Pool.insert(edit self, edit list: Handle, at: Int, value: u32) fails Full {
   require 0 <= at <= @values(list).size
 
   later_count = @values(list).size - at
-  @append(edit list, value)
-  last = list.word.address() else return  // Otherwise the value is all that the list has.
-  edit entries = @region.words[last - later_count..last + 1]
-  shift_up(edit entries)
-  entries[0] = value
+  if list.is_empty() and Word.holding([value]) is some(word) {
+    list.word = word
+    return
+  }
+
+  place = @lengthen(edit list, 1) - 1 - later_count
+  @region.copy_words(place, place + 1, later_count)
+  @region.words[place] = value
 }
 
 // Replaces the entry at this position. It only needs a new block if a large value replaces a list's
@@ -114,81 +112,83 @@ pub fn Pool.insert(edit self, edit list: Handle, at: Int, value: u32) fails Full
 pub fn Pool.set(edit self, edit list: Handle, at: Int, value: u32) fails Full {
   require 0 <= at < @values(list).size
 
-  if list.word.address() is some(last) {
-    @region.words[@region.block_at(last).start + at] = value
+  if @span_of(list) is some(span) {
+    @region.words[span.start() + at] = value
   } else {
     list = @list_of([value])
   }
 }
 
 // Removes the entry at this position and returns it, and shifts the later entries down.
-pub fn Pool.remove(edit self, edit list: Handle, at: Int) -> ignorable u32 {
+pub inline fn Pool.remove(edit self, edit list: Handle, at: Int) -> ignorable u32 {
   require 0 <= at < @values(list).size
 
-  last = list.word.address() else return list.take().word.own_values()[at]
-  span = @span_ending_at(last)
-  edit entries = @region.words[span.block.start + at..span.end()]
-  value = entries[0]
-  shift_down(edit entries)
-  @drop_last(edit list, span)
+  span = @span_of(list) else return list.take().word.own_values()[at]
+  place = span.start() + at
+  value = @region.words[place]
+  @region.copy_words(place + 1, place, span.last - place)
+  @shorten(edit list, span.block, span.length() - 1)
   value
 }
 
 // Removes the last entry and returns it, or returns none if the list is empty.
 pub inline fn Pool.pop(edit self, edit list: Handle) -> ignorable u32? {
-  last = list.word.address() else return list.take().word.own_values().first()
-  value = @region.words[last]
-  @drop_last(edit list, @span_ending_at(last))
+  span = @span_of(list) else return list.take().word.own_values().first()
+  value = @region.words[span.last]
+  @shorten(edit list, span.block, span.length() - 1)
   value
 }
 
 // Keeps at most the first `size` entries.
-pub fn Pool.truncate(edit self, edit list: Handle, size: Size) {
-  if size == 0 {
-    @clear(edit list)
-  } else if list.word.address() is some(last) {
-    span = @span_ending_at(last)
-    if size < span.length { @shorten(edit list, span.block, size) }
+pub inline fn Pool.truncate(edit self, edit list: Handle, size: Size) {
+  if @span_of(list) is some(span) {
+    if size < span.length() { @shorten(edit list, span.block, size) }
+  } else if size == 0 {
+    list = Handle.empty()
   }
 }
 
 // Empties the list, and frees its block for another list to use.
-pub fn Pool.clear(edit self, edit list: Handle) {
-  if list.word.address() is some(last) { @region.release(@region.block_at(last)) }
+pub inline fn Pool.clear(edit self, edit list: Handle) {
+  if @span_of(list) is some(span) { @region.release(span.block) }
   list = Handle.empty()
 }
 
 // Leaves the first `at` entries in the list, and returns a new list with the rest.
-pub fn Pool.split(edit self, edit list: Handle, at: Int) -> Handle fails Full {
+pub inline fn Pool.split(edit self, edit list: Handle, at: Int) -> Handle fails Full {
   require 0 <= at <= @values(list).size
 
   if at == 0 { return list.take() }
-  rest = @values(list)[at..]
-  var tail = Handle.empty()
-  if Word.holding(rest) is some(word) {
-    tail.word = word
-  } else {
-    @copy_to_end(list, rest.size, edit tail)
+  span = @span_of(list) else return Handle.empty()
+  rest = span.length() - at
+  if rest == 0 { return Handle.empty() }
+
+  word = Word.holding(@region.words[span.start() + at..span.end()]) else {
+    block = @region.allocate(size_class.smallest_for(rest)) else fail Full {}
+    @region.copy_words(span.start() + at, block.start, rest)
+    ending_before(Int(block.start) + rest)
   }
 
-  @truncate(edit list, at)
-  tail
+  @shorten(edit list, span.block, at)
+  Handle { word }
 }
 
 // Moves all of other's entries to the end of the list, and leaves other empty.
-pub fn Pool.join(edit self, edit list: Handle, edit other: Handle) fails Full {
-  if list.is_empty() {
-    list = other.take()
-    return
+pub inline fn Pool.join(edit self, edit list: Handle, edit other: Handle) fails Full {
+  if @span_of(other) is some(source) {
+    if list.is_empty() {
+      list = other.take()
+      return
+    }
+
+    end = @lengthen(edit list, source.length())
+    @region.copy_words(source.start(), end - source.length(), source.length())
+    @region.release(source.block)
+  } else if other.word.content() is :single(value) {
+    @append(edit list, value)
   }
 
-  match other.word.content() {
-    :empty => {}
-    :single(value) => @append(edit list, value)
-    :stored(_) => @copy_to_end(other, @values(other).size, edit list)
-  }
-
-  @clear(edit other)
+  other = Handle.empty()
 }
 
 // Ends the pool, and packs these lists end to end in a read-only one. It returns their new handles
@@ -219,92 +219,94 @@ pub inline fn FrozenPool.values(self, list: FrozenHandle) -> [u32] {
 pub fn FrozenPool.region_bytes(self) -> Size { @region.words.size * region.word_bytes }
 
 // Where a list's entries are in the region.
-type Span { block: Block, length: Length }
+type Span { block: Block, last: u32 }
 
-fn Span.end(self) -> Int { @block.start + @length }
+fn Span.start(self) -> Int { @block.start }
 
-fn Span.last(self) -> Int { @end() - 1 }
+fn Span.end(self) -> Int { Int(@last) + 1 }
 
-fn Span.has_room(self) -> Bool { size_class.fits(@block.class, @length + 1) }
+fn Span.length(self) -> Int { @end() - @start() }
 
-fn Span.word(self) -> Word { Word.of(:stored(@last())) }
+// A list that has a block is known by the address of its last entry.
+fn ending_before(end: Int) -> Word { Word.of(:stored(end - 1)) }
 
-inline fn Pool.span_ending_at(self, last: region.Address) -> Span {
-  block = @region.block_at(last)
-  Span { block, length: last - block.start + 1 }
+// Returns none if the list has no block.
+inline fn Pool.span_of(self, list: Handle) -> Span? {
+  last = list.word.possible_address()
+  if @region.block_at(last) is some(block) { return Span { block, last } }
+  if list.word.content() is :stored(_) { panic("a handle was used with the wrong pool") }
+  none
 }
 
-// Adds entries to the end of a list, for the caller to fill in. Afterward the list has a block.
-fn Pool.lengthen(edit self, edit list: Handle, more: Size) -> Span fails Full {
-  span = if list.word.address() is some(last) {
-    before = @span_ending_at(last)
-    length = Length.of(before.length + more) else fail Full {}
-    class = size_class.after_growth(before.block.class, length)
-    Span { block: @move_to_class(before, class) else fail Full {}, length }
+// Does the appends that take only a few instructions, or returns false and changes nothing. In a
+// large pool each one waits for memory, and the shorter they are, the more of those waits overlap.
+inline fn Pool.append_quickly(edit self, edit list: Handle, value: u32) -> Bool {
+  last = list.word.possible_address()
+  if @region.short_mask_at(last) is some(mask) {
+    var place = Int(last) + 1
+    if place & mask == 0 {
+      full = Block { start: last & ~mask, mask }
+      place = Int(@region.double_quickly(full) else return false) + full.capacity()
+    }
+
+    @region.words[place] = value
+    list.word = ending_before(place + 1)
+    return true
+  }
+
+  match list.word.content() {
+    :empty => list.word = Word.holding([value]) else return false
+    :single(first) => {
+      start = Int((@region.take_free(1) else return false).start)
+      @region.words[start + 1] = value
+      @region.words[start] = first
+      list.word = ending_before(start + 2)
+    }
+    :stored(_) => return false
+  }
+
+  true
+}
+
+fn Pool.append_slowly(edit self, edit list: Handle, value: u32) fails Full {
+  end = @lengthen(edit list, 1)
+  @region.words[end - 1] = value
+}
+
+// Adds entries to the end of a list, for the caller to fill in, and returns the address after them.
+// Afterward the list has a block.
+inline fn Pool.lengthen(edit self, edit list: Handle, more: Size) -> Int fails Full {
+  end = if @span_of(list) is some(span) {
+    length = span.length() + more
+    if size_class.fits(span.block.capacity(), length) {
+      span.end() + more
+    } else {
+      class = size_class.after_growth(span.block.class(), Length.of(length) else fail Full {})
+      Int(@region.move(span.block, span.length(), class) else fail Full {}) + length
+    }
   } else {
     own = list.word.own_values()
     length = Length.of(own.size + more) else fail Full {}
     block = @region.allocate(size_class.smallest_for(length)) else fail Full {}
     if own is [value] { @region.words[block.start] = value }
-    Span { block, length }
+    Int(block.start) + length
   }
 
-  list.word = span.word()
-  span
-}
-
-// Copies the last entries of a list that has a block to the end of another list.
-fn Pool.copy_to_end(edit self, source: Handle, count: Size, edit list: Handle) fails Full {
-  last = source.word.address() else panic("the source has a block")
-  end = @lengthen(edit list, count).end()
-  @region.words.copy_items(last + 1 - count, end - count, count)
-}
-
-// Takes the last entry off a list. Most calls only have to change the handle.
-inline fn Pool.drop_last(edit self, edit list: Handle, span: Span) {
-  if size_class.is_sparse(span.block.class, span.length - 1) {
-    @truncate(edit list, span.length - 1)
-  } else {
-    list.word = Word.of(:stored(span.last() - 1))
-  }
+  list.word = ending_before(end)
+  end
 }
 
 // Cuts a list down to the first entries of its block.
-fn Pool.shorten(edit self, edit list: Handle, block: Block, length: Length) {
-  class = size_class.after_removal(block.class, length)
-
-  // Removing is how a caller makes room, so in a full pool the list keeps the block that it has.
-  new_block = @move_to_class(Span { block, length }, class) else block
-  list.word = Span { block: new_block, length }.word()
-}
-
-// Returns a block of this class that has the span's entries, which is their own block if that will
-// do. If there's no room for a new one, it returns none and they stay where they are.
-fn Pool.move_to_class(edit self, span: Span, class: SizeClass) -> Block? {
-  if class == span.block.class { return span.block }
-  block = try @region.allocate(class)
-  @region.words.copy_items(span.block.start, block.start, span.length)
-  @region.release(span.block)
-  block
-}
-
-// Up to this many entries, a loop shifts them faster than a bulk copy does.
-const short_shift = 16
-
-// Moves each entry up by one, over the last.
-inline fn shift_up(edit entries: [u32]) {
-  if entries.size > short_shift {
-    entries.copy_items(0, 1, entries.size - 1)
+inline fn Pool.shorten(edit self, edit list: Handle, block: Block, length: Size) {
+  if not size_class.is_sparse(block.capacity(), length) {
+    list.word = ending_before(Int(block.start) + length)
+  } else if length == 0 {
+    @region.release(block)
+    list = Handle.empty()
   } else {
-    for i in reverse 1..entries.size { entries[i] = entries[i - 1] }
-  }
-}
-
-// Moves each entry down by one, over the first.
-inline fn shift_down(edit entries: [u32]) {
-  if entries.size > short_shift {
-    entries.copy_items(1, 0, entries.size - 1)
-  } else {
-    for i in 1..entries.size { entries[i - 1] = entries[i] }
+    // Removing is how a caller makes room, so in a full pool the list keeps the block that it has.
+    class = size_class.after_removal(block.class(), length)
+    start = @region.move(block, length, class) else block.start
+    list.word = ending_before(Int(start) + length)
   }
 }

@@ -37,6 +37,14 @@ test "a growing list has the smallest power of two that fits, and no header" {
   expect pool.values(list) == numbers(9)
 }
 
+test "a list in the region's very last block can grow" {
+  var pool = Pool.new()
+  _ = pool.list_of(numbers(4))
+  var lists = List.filled_by(512, _ => pool.list_of(numbers(2)))
+  pool.append(edit lists[511], 102)
+  expect pool.values(lists[511]) == numbers(3) and pool.region_bytes() == 2 * 4096
+}
+
 test "lists that grow side by side, over several pages, keep their values" {
   var pool = Pool.new(), first = Handle.empty(), second = Handle.empty()
   for value in numbers(5000) {
@@ -101,7 +109,7 @@ test "a steady turnover of lists needs no more memory" {
 }
 
 // Returns where a list's entries start, or none if they're in its handle.
-fn Pool.start_of(self, list: Handle) -> Int? { @region.block_at(try list.word.address()).start }
+fn Pool.start_of(self, list: Handle) -> Int? { (try @span_of(list)).start() }
 
 // Appends and pops by turns, and counts the calls after which a remaining entry is somewhere else.
 fn Pool.count_moves(edit self, edit list: Handle, value: u32, append_first: Bool) -> Int {
@@ -131,7 +139,7 @@ test "appending and removing by turns moves a list at most once, from any size a
 }
 
 test "an entry can be inserted and removed at any position" {
-  size = each(0..=short_shift + 2)
+  size = each(0..=18)
   at = each(0..=size)
   value = each(1, large)
   var pool = Pool.new(), list = pool.list_of(numbers(size))
@@ -165,6 +173,15 @@ test "a position outside the list panics" {
       :remove => _ = pool.remove(edit lists[1], at)
       :split => _ = pool.split(edit lists[1], at)
     }
+  }) fails tasks.StopReport { .. }
+}
+
+test "a handle that's past the end of the pool panics, and isn't taken for an empty list" {
+  sim.allow_panics(1)
+  is_read = each(true, false)
+  expect tasks.isolated(() => {
+    var owner = Pool.new(), other = Pool.new(), list = owner.list_of([1, 2, 3])
+    if is_read { _ = other.values(list) } else { other.append(edit list, 4) }
   }) fails tasks.StopReport { .. }
 }
 

@@ -15,26 +15,34 @@ pub const max_words = (1 << 31) - page_words
 
 pub type Address = Int where 0 <= it < (1 << 31) - 1
 
-// Ends a chain of free blocks.
-const no_block: u32 = 0xffff_ffff
+// The mask is the block's capacity less one, so it picks the offset out of an address.
+pub data Block { start: u32, mask: u32 }
 
-pub data Block { start: Int, class: SizeClass }
+pub fn Block.of(start: u32, class: SizeClass) -> Block {
+  Block { start, mask: u32(size_class.capacity(class) - 1) }
+}
 
-// What each page knows about the run that it's part of. Every call reads one, so it's kept small.
-type Page { run_start: u32, class: PageClass }
-type PageClass = u8 where 1 <= it <= size_class.max_class
+pub fn Block.capacity(self) -> Int { Int(@mask) + 1 }
+
+pub fn Block.class(self) -> SizeClass { @capacity().trailing_zeros() }
+
+// Stands for this mask and all the larger ones, which don't fit in a byte.
+const large_mask = 255
 
 pub type Region {
   pub words: List<u32> = [],
-  pages: List<Page> = [],
 
-  // The first free block of each class. A free block's first word is the address of the next.
-  first_free: [u32; size_class.max_class + 1] = [no_block; size_class.max_class + 1],
+  // For each page, the first block of the run that it's part of.
+  runs: List<Block> = [],
+
+  // For each page, its blocks' mask. That's all that most calls need, and it stays in the cache.
+  masks: List<u8> = [],
+
+  // The starts of each class's free blocks. If they were chained through the blocks themselves,
+  // taking one would often have to wait for memory.
+  free: [List<u32>; size_class.max_class + 1] = [[]; size_class.max_class + 1],
   word_limit: Size,
-
-  // The words in blocks that aren't free.
-  pub readonly used_words: Size = 0,
-}
+} where words.size <= max_words
 
 pub fn Region.new(word_limit: Size) -> Region {
   require word_limit <= max_words
@@ -42,24 +50,78 @@ pub fn Region.new(word_limit: Size) -> Region {
   Region { word_limit }
 }
 
-pub inline fn Region.block_at(self, address: Address) -> Block {
-  page = @pages[address / page_words]
-  offset_in_block = (address - page.run_start) & (size_class.capacity(page.class) - 1)
-  Block { start: address - offset_in_block, class: page.class }
+// The words in blocks that aren't free.
+pub fn Region.used_words(self) -> Size {
+  var used = @words.size
+  for class, starts in @free { used -= starts.size << class }
+  used
+}
+
+// Returns the low byte of the mask of the block that has this address, or none if it's outside the
+// region. No block starts at an address that has any of those bits.
+pub inline fn Region.short_mask_at(self, address: u32) -> u32? {
+  u32(try @masks.get(address / page_words))
+}
+
+// Returns none if the address is outside the region.
+pub inline fn Region.block_at(self, address: u32) -> Block? {
+  mask = try @short_mask_at(address)
+  if mask != large_mask { return Block { start: address & ~mask, mask } }
+
+  run = @runs[address / page_words]
+  Block { start: address - ((address - run.start) & run.mask), mask: run.mask }
 }
 
 // Returns none, and changes nothing, if no such block is free and the region can't grow enough.
-pub fn Region.allocate(edit self, class: SizeClass) -> Block? {
-  if @first_free[class] == no_block and not @add_run(class) { return none }
-  start = @first_free[class]
-  @first_free[class] = @words[start]
-  @used_words += size_class.capacity(class)
-  Block { start, class }
+pub inline fn Region.allocate(edit self, class: SizeClass) -> Block? {
+  if @free[class].is_empty() and not @add_run(class) { return none }
+  @take_free(class)
 }
 
-pub fn Region.release(edit self, block: Block) {
-  @link_as_free(block)
-  @used_words -= size_class.capacity(block.class)
+// Returns a block that was free, if there's one to be had without growing.
+pub inline fn Region.take_free(edit self, class: SizeClass) -> Block? {
+  Block.of(try @free[class].pop(), class)
+}
+
+pub inline fn Region.release(edit self, block: Block) { @free[block.class()].push(block.start) }
+
+// Moves a block's first words to a new one, and returns where that starts. If there's no room for
+// it, it returns none and they stay where they are.
+pub inline fn Region.move(edit self, block: Block, count: Size, class: SizeClass) -> u32? {
+  start = (try @allocate(class)).start
+  @copy_words(block.start, start, count)
+  @release(block)
+  start
+}
+
+// A quicker `move` for the commonest case, where a block of two or four words is doubled. It
+// returns none, and changes nothing, for a larger block or if it would have to do any more than
+// that.
+pub inline fn Region.double_quickly(edit self, block: Block) -> u32? {
+  // Four words are copied from either size, since a branch between them would be hard to predict.
+  if block.mask > 3 or Int(block.start) + 4 > @words.size { return none }
+  class = block.mask / 2 + 1
+  start = try @free[class + 1].pop()
+  @words.copy_items(block.start, start, 4)
+  @free[class].push(block.start)
+  start
+}
+
+// Copies words within the region. The two ranges may overlap.
+pub inline fn Region.copy_words(edit self, from: Size, to: Size, count: Size) {
+  if count == 0 { return }
+  if count > 3 { return @copy_many(from, to, count) }
+
+  // The first, middle and last words cover any count from one to three, with no branch on which.
+  (middle, last) = (count / 2, count - 1)
+  moved = (@words[from], @words[from + middle], @words[from + last])
+  @words[to + last] = moved.2
+  @words[to + middle] = moved.1
+  @words[to] = moved.0
+}
+
+fn Region.copy_many(edit self, from: Size, to: Size, count: Size) {
+  @words.copy_items(from, to, count)
 }
 
 // Grows the region by a run of free blocks, or returns false if that would pass its limit.
@@ -70,17 +132,13 @@ fn Region.add_run(edit self, class: SizeClass) -> Bool {
   if run_start + run_words > @word_limit { return false }
 
   @words.grow_by(run_words, 0)
-  @pages.grow_by(run_words / page_words, Page { run_start: u32(run_start), class: u8(class) })
+  @runs.grow_by(run_words / page_words, Block.of(u32(run_start), class))
+  @masks.grow_by(run_words / page_words, u8(min(capacity - 1, large_mask)))
 
-  // They're linked last to first, so that lists made one after another lie side by side.
+  // They're stacked last to first, so that lists made one after another lie side by side.
   for number in reverse 0..run_words / capacity {
-    @link_as_free(Block { start: run_start + number * capacity, class })
+    @free[class].push(u32(run_start + number * capacity))
   }
 
   true
-}
-
-fn Region.link_as_free(edit self, block: Block) {
-  @words[block.start] = @first_free[block.class]
-  @first_free[block.class] = u32(block.start)
 }

@@ -2,14 +2,14 @@ test "small blocks lie side by side, with a page for each class" {
   var region = Region.new(max_words)
   starts = [1, 1, 3, 1, 3].map(class => region.allocate(class)?.start)
   expect starts == [0, 2, 1024, 4, 1032]
-  expect region.words.size == 2048 and region.used_words == 22
+  expect region.words.size == 2048 and region.used_words() == 22
 }
 
 test "a block that was released is used again" (class: TestClass) {
   var region = Region.new(max_words)
   block = try region.allocate(class)
   region.release(block)
-  expect region.used_words == 0
+  expect region.used_words() == 0
   expect region.allocate(class) == block
 }
 
@@ -19,7 +19,18 @@ test "the region grows right up to its limit, and no further" {
   expect region.allocate(11) is not none
   for _ in 0..4 { expect region.allocate(8) is not none }
   expect region.allocate(8) is none and region.allocate(1) is none
-  expect region.words.size == 3 * page_words and region.used_words == 3 * page_words
+  expect region.words.size == 3 * page_words and region.used_words() == 3 * page_words
+}
+
+test "a copy of any short length moves just its own words, however the ranges overlap" {
+  var region = Region.new(max_words)
+  _ = region.allocate(4)
+  for i in 0..16 { region.words[i] = u32(100 + i) }
+  (from, to, count) = (each(0..6), each(0..6), each(0..10))
+  var expected = copy region.words
+  expected.copy_items(from, to, count)
+  region.copy_words(from, to, count)
+  expect region.words == expected
 }
 
 // This has blocks that are smaller than a page, the same size, and larger.
@@ -32,7 +43,7 @@ test "blocks never overlap, and every address leads to its own block" (steps: Li
     match step {
       :allocate(class) => {
         block = try region.allocate(class)
-        expect block.class == class and end_of(block) <= region.words.size
+        expect block.class() == class and end_of(block) <= region.words.size
         expect held.all(other => end_of(other) <= block.start or end_of(block) <= other.start)
 
         // Its owner may write anything there.
@@ -44,14 +55,14 @@ test "blocks never overlap, and every address leads to its own block" (steps: Li
       }
     }
 
-    expect region.used_words == held.sum(block => 1 << block.class)
+    expect region.used_words() == held.sum(block => block.capacity())
   }
 
   for block in held {
     for address in block.start..end_of(block) {
-      expect region.block_at(address) == block and region.words[address] == 7
+      expect region.block_at(u32(address)) == block and region.words[address] == 7
     }
   }
 }
 
-fn end_of(block: Block) -> Int { block.start + (1 << block.class) }
+fn end_of(block: Block) -> Int { Int(block.start) + block.capacity() }

@@ -23,17 +23,17 @@ pub fn smallest_for(length: Length) -> SizeClass {
   max((length - 1).bit_width(), 1)
 }
 
-pub fn fits(class: SizeClass, length: Size) -> Bool { length <= capacity(class) }
+pub fn fits(room: Size, length: Size) -> Bool { length <= room }
 
 // A list leaves a block that's no more than a quarter full.
-pub fn is_sparse(class: SizeClass, length: Size) -> Bool { 4 * length <= capacity(class) }
+pub fn is_sparse(room: Size, length: Size) -> Bool { 4 * length <= room }
 
 // Returns the class for a list that is in a block of `class`, and is growing to `length`.
 pub fn after_growth(class: SizeClass, length: Length) -> SizeClass {
   claim length <= capacity(result)
   claim if length <= capacity(class) { result == class } else { capacity(result) < 2 * length }
 
-  if fits(class, length) { class } else { smallest_for(length) }
+  if fits(capacity(class), length) { class } else { smallest_for(length) }
 }
 
 // Returns the class for a list that is in a block of `class`, and has been cut down to `length`.
@@ -44,5 +44,5 @@ pub fn after_removal(class: SizeClass, length: Length) -> SizeClass {
   claim length <= capacity(result) < 4 * length
   claim if capacity(class) < 4 * length { result == class } else { length < capacity(result) }
 
-  if is_sparse(class, length) { smallest_for(length + 1) } else { class }
+  if is_sparse(capacity(class), length) { smallest_for(length + 1) } else { class }
 }
