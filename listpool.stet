@@ -200,10 +200,21 @@ pub fn Pool.freeze(take self, take lists: List<Handle>) -> (FrozenPool, List<Fro
     if Word.holding(values) is none { total_words += values.size }
   }
 
-  var packed = PackedRegion.new(total_words)
+  var words = List<u32>()
+  words.reserve_exact(total_words)
+  for list in lists {
+    values = @values(list)
+    if Word.holding(values) is none { words.extend(values) }
+  }
+
+  var packed = PackedRegion.new(words), start = 0
   handles = lists.map(list => {
     values = @values(list)
-    FrozenHandle { word: Word.holding(values) else Word.of(:stored(packed.add(values))) }
+    if Word.holding(values) is some(word) { return FrozenHandle { word } }
+    place = packed.place_of(start, values.size)
+    packed.mark(start, values.size)
+    start += values.size
+    FrozenHandle { word: Word.of(:stored(place)) }
   })
 
   (FrozenPool { region: packed }, handles)
@@ -211,8 +222,8 @@ pub fn Pool.freeze(take self, take lists: List<Handle>) -> (FrozenPool, List<Fro
 
 // Lends a list's entries in order, without copying them.
 pub inline fn FrozenPool.values(self, list: FrozenHandle) -> [u32] {
-  start = list.word.address() else return list.word.own_values()
-  @region.list_at(start)
+  place = list.word.address() else return list.word.own_values()
+  @region.list_at(place)
 }
 
 // The size of the region, which is four bytes for each entry that isn't in a handle.
