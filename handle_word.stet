@@ -60,14 +60,25 @@ pub fn Word.address(self) -> Address? {
 // The address, or a number past the end of every region if there's none. So the comparison that
 // checks it against a region also tells whether the list has a block.
 pub fn Word.possible_address(self) -> u32 {
-  tested claim if @content() is :stored(address) {
-    result == address
-  } else {
-    result >= region.max_words
-  }
+  claim if @content() is :stored(address) { result == address } else { result >= region.max_words }
 
   @bits[0] ^ address_flag
 }
 
 // The values that the word itself holds, which is one or none.
 pub fn Word.own_values(self) -> [u32] { @bits[..Int(@bits[0] < address_flag)] }
+
+// Chooses without a branch, for a condition that's hard to predict.
+pub fn Word.replaced_if(self, condition: Bool, other: Word) -> Word {
+  Word { bits: [@bits[0] ^ ((@bits[0] ^ other.bits[0]) & all_ones_if(condition))] }
+}
+
+// Returns a word that holds just this value if the condition is true and the value is small.
+// Otherwise it returns this word. It has no branch either.
+pub fn Word.holding_if(self, condition: Bool, value: u32) -> Word {
+  @replaced_if(condition & (value < address_flag), Word { bits: [value] })
+}
+
+pub fn Word.is_stored(self) -> Bool { @possible_address() < empty_bits - address_flag }
+
+pub fn all_ones_if(condition: Bool) -> u32 { 0 -% u32(condition) }

@@ -7,7 +7,10 @@
 
 pub module
 
-import ./handle_word { Word }
+part freezing
+
+import parallel
+import ./handle_word { Word, all_ones_if }
 import ./packed_region { PackedRegion }
 import ./region { Block, Region }
 import ./size_class { Length }
@@ -194,28 +197,31 @@ pub inline fn Pool.join(edit self, edit list: Handle, edit other: Handle) fails 
 // Ends the pool, and packs these lists end to end in a read-only one. It returns their new handles
 // in the same order. Pass every list that you still need, since the others go with the old pool.
 pub fn Pool.freeze(take self, take lists: List<Handle>) -> (FrozenPool, List<FrozenHandle>) {
-  var total_words = 0
-  for list in lists {
-    values = @values(list)
-    if Word.holding(values) is none { total_words += values.size }
-  }
+  // Each pass shares batches of lists among the cores.
+  bounds = List.filled_by(lists.size.ceil_div(batch_size) + 1, k => min(k * batch_size, lists.size))
+  sizes = parallel.map_parts(edit lists, bounds, (_, edit batch) => @take_in_singles(edit batch))
+  var starts: List<Int> = [0]
+  for k, size in sizes { starts.push(starts[k] + size) }
 
-  var words = List<u32>()
-  words.reserve_exact(total_words)
-  for list in lists {
-    values = @values(list)
-    if Word.holding(values) is none { words.extend(values) }
-  }
-
-  var packed = PackedRegion.new(words), start = 0
-  handles = lists.map(list => {
-    values = @values(list)
-    if Word.holding(values) is some(word) { return FrozenHandle { word } }
-    place = packed.place_of(start, values.size)
-    packed.mark(start, values.size)
-    start += values.size
-    FrozenHandle { word: Word.of(:stored(place)) }
+  var words = List.filled(starts[sizes.size], u32(0))
+  parallel.parts(edit words, starts, (k, edit part) => {
+    @gather(lists.chunk_up_to(k, batch_size), edit part)
   })
+
+  // The blocks' sizes are all that's needed now, so the new handles can have this memory.
+  @region.words = []
+
+  var packed = PackedRegion.new(words)
+
+  // This word is all zeros, so the memory isn't touched until it's filled in.
+  var handles = List.filled(lists.size, FrozenHandle { word: Word.of(:single(0)) })
+  long_lists = parallel.map_parts(edit handles, bounds, (k, edit batch) => {
+    @fill_handles(lists.chunk_up_to(k, batch_size), packed, starts[k], edit batch)
+  })
+
+  for batch in long_lists {
+    for (start, length) in batch { packed.mark(start, length) }
+  }
 
   (FrozenPool { region: packed }, handles)
 }

@@ -228,3 +228,15 @@ test "a pool with no lists can be frozen" {
   (frozen, handles) = Pool.new().freeze([])
   expect frozen.region_bytes() == 0 and handles.is_empty()
 }
+
+test "lists in several batches are frozen, even if one batch has no entries to pack" {
+  model = List.filled_by(2 * batch_size + 100, i => {
+    size = if i / batch_size == 1 { i % 2 } else if i % 5000 == 0 { 3000 } else { i % 11 }
+    List.filled_by(size, at => u32(i + at))
+  })
+
+  var pool = Pool.new()
+  lists = model.map(values => pool.list_of(values))
+  (frozen, handles) = pool.freeze(lists)
+  for i, values in model { expect frozen.values(handles[i]) == values }
+}

@@ -27,7 +27,7 @@ pub fn Block.capacity(self) -> Int { Int(@mask) + 1 }
 pub fn Block.class(self) -> SizeClass { @capacity().trailing_zeros() }
 
 // Stands for this mask and all the larger ones, which don't fit in a byte.
-const large_mask = 255
+pub const large_mask = 255
 
 pub type Region {
   pub words: List<u32> = [],
