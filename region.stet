@@ -8,7 +8,8 @@ import ./size_class { SizeClass }
 
 // The region is addressed in words of four bytes, each of which can hold an entry.
 pub const word_bytes = 4
-pub const page_words = 1024
+const page_class = 10
+pub const page_words = 1 << page_class
 
 // A handle has 31 bits for an address, and the highest of them stands for the empty list.
 pub const max_words = (1 << 31) - page_words
@@ -26,6 +27,9 @@ pub fn Block.capacity(self) -> Int { Int(@mask) + 1 }
 
 pub fn Block.class(self) -> SizeClass { @capacity().trailing_zeros() }
 
+// A class isn't swept for less than this many free words.
+const sweep_words = 16 * page_words
+
 // Stands for this mask and all the larger ones, which don't fit in a byte.
 pub const large_mask = 255
 
@@ -41,6 +45,15 @@ pub type Region {
   // The starts of each class's free blocks. If they were chained through the blocks themselves,
   // taking one would often have to wait for memory.
   free: [List<u32>; size_class.max_class + 1] = [[]; size_class.max_class + 1],
+
+  // The starts of pages whose blocks were all free, and that any class of up to a page can have.
+  spare_pages: List<u32> = [],
+
+  // The free blocks that each small class was left with when it was last swept, or fewer since.
+  swept_counts: [Size; page_class + 1] = [0; page_class + 1],
+
+  // Where a sweep counts each page's free blocks. At other times they're all 0.
+  tallies: List<u16> = [],
   word_limit: Size,
 } where words.size <= max_words
 
@@ -52,7 +65,7 @@ pub fn Region.new(word_limit: Size) -> Region {
 
 // The words in blocks that aren't free.
 pub fn Region.used_words(self) -> Size {
-  var used = @words.size
+  var used = @words.size - @spare_pages.size * page_words
   for class, starts in @free { used -= starts.size << class }
   used
 }
@@ -124,21 +137,65 @@ fn Region.copy_many(edit self, from: Size, to: Size, count: Size) {
   @words.copy_items(from, to, count)
 }
 
-// Grows the region by a run of free blocks, or returns false if that would pass its limit.
+// Gives a class a run of free blocks, or returns false if that would pass the region's limit. A
+// block of several pages is never broken up, so reusing pages can't make the region grow later.
 fn Region.add_run(edit self, class: SizeClass) -> Bool {
   capacity = size_class.capacity(class)
   run_words = max(capacity, page_words)
-  run_start = @words.size
-  if run_start + run_words > @word_limit { return false }
+  spare = if class <= page_class { @take_spare_page() } else { none }
+  run_start = spare else @grow(run_words) else return false
 
-  @words.grow_by(run_words, 0)
-  @runs.grow_by(run_words / page_words, Block.of(u32(run_start), class))
-  @masks.grow_by(run_words / page_words, u8(min(capacity - 1, large_mask)))
-
-  // They're stacked last to first, so that lists made one after another lie side by side.
-  for number in reverse 0..run_words / capacity {
-    @free[class].push(u32(run_start + number * capacity))
+  first_page = run_start / page_words
+  for page in first_page..first_page + run_words / page_words {
+    @runs[page] = Block.of(u32(run_start), class)
+    @masks[page] = u8(min(capacity - 1, large_mask))
   }
 
+  // They're stacked last to first, so that lists made one after another lie side by side.
+  edit starts = @free[class]
+  for number in reverse 0..run_words / capacity { starts.push(u32(run_start + number * capacity)) }
   true
+}
+
+// Adds whole pages to the region and returns where they start, unless that would pass its limit.
+fn Region.grow(edit self, more_words: Size) -> Int? {
+  start = @words.size
+  if start + more_words > @word_limit { return none }
+
+  @words.grow_by(more_words, 0)
+  @runs.grow_by(more_words / page_words, Block { start: 0, mask: 0 })
+  @masks.grow_by(more_words / page_words, 0)
+  start
+}
+
+fn Region.take_spare_page(edit self) -> Int? {
+  if @spare_pages.is_empty() {
+    // A class is swept once its free blocks have doubled, so each release pays a constant share.
+    for class in 1..=page_class {
+      count = @free[class].size
+      @swept_counts[class] = min(@swept_counts[class], count)
+      if count >= 2 * @swept_counts[class] and count >= sweep_words >> class { @sweep(class) }
+    }
+  }
+
+  Int(try @spare_pages.pop())
+}
+
+// Takes each page whose blocks are all free away from its class, and makes it a spare one.
+fn Region.sweep(edit self, class: SizeClass) {
+  blocks_in_page = page_words >> class
+  first_new = @spare_pages.size
+  @tallies.grow_to(@masks.size, 0)
+  edit tallies = @tallies[..]
+  edit starts = @free[class]
+  for start in starts {
+    page = start / page_words
+    tallies[page] += 1
+    if tallies[page] == blocks_in_page { @spare_pages.push(page * page_words) }
+  }
+
+  starts.retain(start => tallies[start / page_words] != blocks_in_page)
+  for start in starts { tallies[start / page_words] = 0 }
+  for start in @spare_pages[first_new..] { tallies[start / page_words] = 0 }
+  @swept_counts[class] = starts.size
 }

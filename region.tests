@@ -66,3 +66,13 @@ test "blocks never overlap, and every address leads to its own block" (steps: Li
 }
 
 fn end_of(block: Block) -> Int { Int(block.start) + block.capacity() }
+
+test "a page goes to another class once all of its blocks are free, and not before" {
+  var region = Region.new(max_words)
+  blocks = List.filled_by(20 * 4, _ => region.allocate(8) else panic("there's room"))
+  for block in blocks[1..] { region.release(block) }
+  for _ in 0..19 { expect (try region.allocate(10)).start >= page_words }
+  expect region.words.size == 20 * page_words and region.used_words() == 19 * page_words + 256
+  expect (try region.allocate(10)).start == 20 * page_words
+  expect (try region.allocate(8)).start < page_words
+}

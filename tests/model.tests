@@ -194,3 +194,32 @@ test "a long run agrees with plain lists, with and without enough room" (seed: u
   roomy.check_freeze()
   cramped.check_freeze()
 }
+
+// This frees enough blocks for their pages to go to other classes, again and again.
+test "lists that grow and shrink in waves agree with plain lists" {
+  var rng = random.new(each(1, 2)), pool = Pool.new(), most_used = 0
+  var lists = List.filled_by(3000, _ => Handle.empty()), model = List.filled(3000, List<u32>())
+  for _ in 0..3 {
+    for _ in 0..17 {
+      for i, edit list in lists {
+        value = u32(rng.below(1 << 32))
+        pool.append(edit list, value)
+        model[i].push(value)
+      }
+    }
+
+    most_used = max(most_used, pool.used_bytes())
+    for i, edit list in lists {
+      expect pool.values(list) == model[i]
+      size = if rng.below(200) == 0 { 17 } else { rng.below(5) }
+      pool.truncate(edit list, size)
+      model[i].truncate(size)
+    }
+
+    for i, list in lists { expect pool.values(list) == model[i] }
+    expect pool.used_bytes() == 4 * lists.sum(list => Int(pool.capacity(list)))
+  }
+
+  // If each class kept its pages, the region would be nearly twice what was used.
+  expect 2 * pool.region_bytes() < 3 * most_used
+}
