@@ -153,7 +153,15 @@ fn Region.add_run(edit self, class: SizeClass) -> Bool {
 
   // They're stacked last to first, so that lists made one after another lie side by side.
   edit starts = @free[class]
-  for number in reverse 0..run_words / capacity { starts.push(u32(run_start + number * capacity)) }
+  count = run_words >> class
+  starts.grow_by(count, 0)
+  var start = u32(run_start + run_words)
+  step = u32(capacity)
+  for edit slot in starts.last_items(count) {
+    start -= step
+    slot = start
+  }
+
   true
 }
 
