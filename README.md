@@ -44,22 +44,26 @@ demo/main.stet also removes, splits and joins. Build and run it with `stet build
 - **Handles set two limits:** a region of just under 8 GiB, and 2^30 entries in one list.
 
 ## Memory and speed
-A list moves to a larger block when it outgrows its own, and to a smaller one only when it's down to a quarter full. A freed block is reused by lists of the same size class, and the region never shrinks until it's frozen.
+A list moves to a larger block when it outgrows its own, and to a smaller one only when it's down to a quarter full. A freed block is reused by lists of the same size class, and a page whose blocks are all free can go to another class. The region never shrinks until it's frozen.
 
-Each 4 KiB page holds blocks of one class, and a handle is the address of its list's last entry. So a table of five bytes a page gives every list's start, length and capacity. A frozen pool has four bytes for each entry that isn't in a handle, and an index of a bit and a half for each. While it freezes, both regions are in memory.
+Each 4 KiB page holds blocks of one class, and a handle is the address of its list's last entry. So a table of one byte a page gives a short list's start, length and capacity. Outside the region, a pool keeps 11 bytes for each page and four for each free block.
 
-bench/main.stet adds 30 million random edges to 10 million lists. Build it with `stet build bench/main.stet -o tmp/bench`, and run `tmp/bench pool` and `tmp/bench plain`. On one Xeon server, the pool took half the memory of plain Lists, and was slower to change. These are the best of four runs:
+A frozen pool has four bytes for each entry that isn't in a handle. A frozen handle holds its list's length too, if that fits beside the address. For longer lists there's an index of half a bit for each entry, or a bit and a half from 128 MiB up. While it freezes, both regions are in memory. A freeze of more than 32,768 lists is shared among the cores, and the runtime for threads adds about 1 MB to the program.
+
+bench/life.stet takes ten million lists through the life of a graph, and then two million through that of a compiler's lists. Run it with `stet build bench/life.stet -o tmp/life && tmp/life`. On four cores of a shared Xeon server, where times vary by a fifth, it takes about 8 s and peaks at 365 MB, during the graph's freeze. Most of that time is spent waiting for memory.
+
+bench/main.stet compares the pool with plain Lists, on 30 million random edges in 10 million lists. Build it with `stet build bench/main.stet -o tmp/bench`, and run `tmp/bench pool` and `tmp/bench plain`. On the same server, the pool took half the memory, and was slower at most things:
 
 | | `List<List<u32>>` | Pool | Frozen |
 |-|-:|-:|-:|
-| Memory, with the handles | 492 MB | 256 MB | 160 MB |
-| Append to a random list | 43 ns | 76 ns | |
-| Sum each list in order | 27 ns | 34 ns | 18 ns |
-| Sum a random list | 52 ns | 68 ns | 95 ns |
-| Append and then pop | 38 ns | 51 ns | |
-| Insert and then remove | 21 ns | 60 ns | |
+| Memory, with the handles | 492 MB | 260 MB | 156 MB |
+| Append to a random list | 60 ns | 79 ns | |
+| Sum each list in order | 42 ns | 50 ns | 25 ns |
+| Sum a random list | 84 ns | 107 ns | 106 ns |
+| Append and then pop | 66 ns | 52 ns | |
+| Insert and then remove | 32 ns | 90 ns | |
 
-The first two memory figures are measured peaks, and the third adds up what the frozen pool holds. The freeze itself took half a second, with a peak of 413 MB.
+The first two memory figures are measured peaks, and the third adds up what the frozen pool holds. The freeze itself took 0.2 s, with a peak of 374 MB.
 
 ## What's proved, and what's tested
 These are proved of the rules that choose block sizes and encode handles:
@@ -67,4 +71,4 @@ These are proved of the rules that choose block sizes and encode handles:
 - From any length and any block that holds it, appending and removing one entry by turns changes that size at most once.
 - A handle gives back the small value or the address that was put in it, and neither is mistaken for the other or for the empty list.
 
-That the pool follows those rules is only tested, and so is everything about the region: that every call and the freeze keep each list's values and order, that blocks never overlap, that empty lists occupy nothing, that a list is moved at most once by alternating, and that a refused call changes nothing. tests/model.tests compares the pool with plain lists on generated steps, test/millions.stet checks five million lists, and slow/largest.stet fills and freezes the whole 8 GiB. Positions and addresses are checked at run time.
+That the pool follows those rules is only tested, and so is everything about the region: that every call and the freeze keep each list's values and order, that blocks never overlap, that a frozen handle leads to its own list, that empty lists occupy nothing, that a list is moved at most once by alternating, and that a refused call changes nothing. tests/model.tests compares the pool with plain lists on generated steps, test/life.sh checks the benchmark's answers at full size, test/millions.stet checks five million lists, and slow/largest.stet fills and freezes the whole 8 GiB. Positions and addresses are checked at run time.

@@ -46,7 +46,6 @@ pub fn Word.content(self) -> Content {
   if bits == empty_bits { :empty } else { :stored(bits - address_flag) }
 }
 
-// This is the one question that most calls ask, and it takes a single comparison.
 pub fn Word.address(self) -> Address? {
   claim if result is some(address) {
     @content() == :stored(address)
