@@ -76,3 +76,36 @@ test "a page goes to another class once all of its blocks are free, and not befo
   expect (try region.allocate(10)).start == 20 * page_words
   expect (try region.allocate(8)).start < page_words
 }
+
+test "a sweep that finds no free page refuses, and loses no block" {
+  var region = Region.new(40 * page_words)
+  blocks = List.filled_by(40 * 2, _ => region.allocate(9) else panic("there's room"))
+  for i in 0..blocks.size by 2 { region.release(blocks[i]) }
+  expect region.allocate(3) is none
+  expect region.swept_counts[9] == 40 and region.used_words() == 20 * page_words
+
+  // What the first sweep counted mustn't be added to what the next one does.
+  for i in 1..blocks.size by 2 { region.release(blocks[i]) }
+  starts = List.filled_by(40, _ => (region.allocate(10) else panic("a page is free")).start)
+  expect starts.sorted() == List.filled_by(40, page => u32(page * page_words))
+  expect region.allocate(9) is none
+}
+
+test "the blocks of any small class fill a limited region, and then give it to any other" {
+  (first, second) = (each(1..=page_class), each(1, 7, 8, page_class))
+  var region = Region.new(17 * page_words), blocks = List<Block>()
+  while region.allocate(first) is some(block) { blocks.push(block) }
+  expect blocks.size == (17 * page_words) >> first
+
+  kept = blocks.swap_remove(blocks.size / 2)
+  for block in blocks { region.release(block) }
+  var given = 0
+  while region.allocate(second) is some(block) {
+    expect end_of(block) <= kept.start or end_of(kept) <= block.start
+    expect region.block_at(block.start + block.mask) == block
+    given += block.capacity()
+  }
+
+  expect region.block_at(kept.start) == kept
+  expect given == 17 * page_words - if first == second { kept.capacity() } else { page_words }
+}

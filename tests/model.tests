@@ -24,13 +24,13 @@ data Step { pick: Pick, change: Change }
 
 type Trial { pool: Pool, lists: List<Handle>, model: List<List<u32>>, max_bytes: Int }
 
-fn Trial.new(max_bytes: listpool.ByteLimit) -> Trial {
-  lists = List.filled_by(list_count, _ => Handle.empty())
-  Trial { pool: Pool.new(max_bytes), lists, model: List.filled(list_count, []), max_bytes }
+fn Trial.new(max_bytes: listpool.ByteLimit, count: Size = list_count) -> Trial {
+  lists = List.filled_by(count, _ => Handle.empty())
+  Trial { pool: Pool.new(max_bytes), lists, model: List.filled(count, []), max_bytes }
 }
 
 // Each change goes to the pool first, so the model is left as it was if the pool refuses.
-fn Trial.apply(edit self, pick: Pick, change: Change) {
+fn Trial.apply(edit self, pick: Size, change: Change) {
   size = @model[pick].size
   match change {
     :append(value) => {
@@ -77,15 +77,20 @@ fn Trial.apply(edit self, pick: Pick, change: Change) {
   }
 }
 
+// Returns false if the pool refused the change.
+fn Trial.attempt(edit self, pick: Size, change: Change) -> Bool {
+  @apply(pick, change) catch listpool.Full(_) { return false }
+  true
+}
+
 // Takes a step and checks every list. It returns false if the pool refused the step.
 fn Trial.run(edit self, step: Step) -> Bool {
-  was_taken = {
-    @apply(step.pick, step.change)
-    true
-  } catch listpool.Full(_) {
-    false
-  }
+  was_taken = @attempt(step.pick, step.change)
+  @check_lists()
+  was_taken
+}
 
+fn Trial.check_lists(self) {
   for i, list in @lists {
     expect @pool.values(list) == @model[i] and list.is_empty() == @model[i].is_empty()
     expect not list.is_empty() or @pool.capacity(list) == 0
@@ -94,7 +99,6 @@ fn Trial.run(edit self, step: Step) -> Bool {
   // No block is lost, and none has anything in it but entries and room for more.
   expect @pool.used_bytes() == 4 * @lists.sum(list => Int(@pool.capacity(list)))
   expect @pool.used_bytes() <= @pool.region_bytes() <= @max_bytes
-  was_taken
 }
 
 // The plain rule for a list's capacity, from what that was before the list came to these values.
@@ -222,4 +226,48 @@ test "lists that grow and shrink in waves agree with plain lists" {
 
   // If each class kept its pages, the region would be nearly twice what was used.
   expect 2 * pool.region_bytes() < 3 * most_used
+}
+
+// Each wave fills the pool with lists of one size until it refuses, edits them at random while it's
+// full, and then clears most of them. The region can't grow after the first, so the later waves
+// only get far if pages change class.
+test "a full pool agrees with plain lists while its pages change class" (seed: u32) {
+  set_time_limit(120s)
+  limit = 40 * 4096
+  var rng = random.new(seed), trial = Trial.new(limit, 3000), sizes = [16, 32, 64, 256, 1024]
+  rng.shuffle(edit sizes)
+  for size in sizes {
+    var filled = 0
+    while trial.attempt(filled, :extend(u32(rng.below(1 << 32)), size - trial.model[filled].size)) {
+      filled += 1
+    }
+
+    trial.check_lists()
+    expect trial.pool.region_bytes() == limit and 4 * size * filled > limit / 3
+
+    var refusals = 0
+    for _ in 0..300 {
+      (pick, change) = (rng.below(filled), random_step(edit rng).change)
+      used = trial.pool.used_bytes()
+      if not trial.attempt(pick, change) {
+        refusals += 1
+        expect trial.pool.used_bytes() == used
+      }
+
+      expect trial.pool.values(trial.lists[pick]) == trial.model[pick]
+    }
+
+    expect refusals > 0
+    trial.check_lists()
+
+    // The few that are left keep their pages from being given up.
+    for pick in 0..trial.lists.size {
+      is_kept = pick % max(filled / 3, 1) == 1 and trial.model[pick].size <= 16
+      if not is_kept { trial.apply(pick, :clear) }
+    }
+
+    trial.check_lists()
+  }
+
+  trial.check_freeze()
 }
