@@ -65,19 +65,39 @@ pub fn Word.possible_address(self) -> u32 {
 }
 
 // The values that the word itself holds, which is one or none.
-pub fn Word.own_values(self) -> [u32] { @bits[..Int(@bits[0] < address_flag)] }
+pub fn Word.own_values(self) -> [u32] {
+  claim if @content() is :single(value) { result == [value] } else { result.is_empty() }
+
+  @bits[..Int(@bits[0] < address_flag)]
+}
 
 // Chooses without a branch, for a condition that's hard to predict.
 pub fn Word.replaced_if(self, condition: Bool, other: Word) -> Word {
+  claim result == if condition { other } else { self }
+
   Word { bits: [@bits[0] ^ ((@bits[0] ^ other.bits[0]) & all_ones_if(condition))] }
 }
 
 // Returns a word that holds just this value if the condition is true and the value is small.
 // Otherwise it returns this word. It has no branch either.
 pub fn Word.holding_if(self, condition: Bool, value: u32) -> Word {
+  claim if condition and value < 1 << 31 {
+    result.content() is :single(held) and held == value
+  } else {
+    result == self
+  }
+
   @replaced_if(condition & (value < address_flag), Word { bits: [value] })
 }
 
-pub fn Word.is_stored(self) -> Bool { @possible_address() < empty_bits - address_flag }
+pub fn Word.is_stored(self) -> Bool {
+  claim result == (@content() is :stored(_))
 
-pub fn all_ones_if(condition: Bool) -> u32 { 0 -% u32(condition) }
+  @possible_address() < empty_bits - address_flag
+}
+
+pub fn all_ones_if(condition: Bool) -> u32 {
+  claim result == if condition { 0xffff_ffff } else { 0 }
+
+  0 -% u32(condition)
+}
