@@ -262,7 +262,7 @@ inline fn Pool.append_quickly(edit self, edit list: Handle, value: u32) -> Bool 
   if @region.short_mask_at(last) is some(mask) {
     var place = Int(last) + 1
     if place & mask == 0 {
-      full = Block { start: last & ~mask, mask }
+      full = Block.around(last, mask)
       place = Int(@region.double_quickly(full) else return false) + full.capacity()
     }
 

@@ -17,15 +17,36 @@ pub const max_words = (1 << 31) - page_words
 pub type Address = Int where 0 <= it < (1 << 31) - 1
 
 // The mask is the block's capacity less one, so it picks the offset out of an address.
-pub data Block { start: u32, mask: u32 }
+pub type Block { pub readonly start: u32, pub readonly mask: u32 }
+  claim is_mask(@mask)
+
+// Whether this is one less than the capacity of some size class.
+pub spec fn is_mask(mask: u32) -> Bool {
+  1 <= mask < 1 << size_class.max_class and (Int(mask) + 1).is_power_of_two()
+}
 
 pub fn Block.of(start: u32, class: SizeClass) -> Block {
+  claim result.start == start and result.capacity() == size_class.capacity(class)
+  claim result.class() == class
+
   Block { start, mask: u32(size_class.capacity(class) - 1) }
+}
+
+// Returns the block that has this address, if blocks start at multiples of their capacity.
+pub inline fn Block.around(address: u32, mask: u32) -> Block {
+  proved require is_mask(mask)
+
+  Block { start: address & ~mask, mask }
 }
 
 pub fn Block.capacity(self) -> Int { Int(@mask) + 1 }
 
-pub fn Block.class(self) -> SizeClass { @capacity().trailing_zeros() }
+pub fn Block.class(self) -> SizeClass {
+  claim size_class.capacity(result) == @capacity()
+  claim never panics
+
+  @capacity().trailing_zeros()
+}
 
 // A class isn't swept for less than this many free words.
 const sweep_words = 16 * page_words
@@ -56,6 +77,9 @@ pub type Region {
   tallies: List<u16> = [],
   word_limit: Size,
 } where words.size <= max_words
+  // Every page has a valid class, as every Block does, and the two tables agree on it.
+  claim @masks.size == @runs.size
+  claim every page in 0..@runs.size { @masks[page] == min(@runs[page].mask, large_mask) }
 
 pub fn Region.new(word_limit: Size) -> Region {
   require word_limit <= max_words
@@ -73,13 +97,15 @@ pub fn Region.used_words(self) -> Size {
 // Returns the low byte of the mask of the block that has this address, or none if it's outside the
 // region. No block starts at an address that has any of those bits.
 pub inline fn Region.short_mask_at(self, address: u32) -> u32? {
+  claim if result is some(mask) { is_mask(mask) }
+
   u32(try @masks.get(address / page_words))
 }
 
 // Returns none if the address is outside the region.
 pub inline fn Region.block_at(self, address: u32) -> Block? {
   mask = try @short_mask_at(address)
-  if mask != large_mask { return Block { start: address & ~mask, mask } }
+  if mask != large_mask { return Block.around(address, mask) }
 
   run = @runs[address / page_words]
   Block { start: address - ((address - run.start) & run.mask), mask: run.mask }
@@ -170,9 +196,10 @@ fn Region.grow(edit self, more_words: Size) -> Int? {
   start = @words.size
   if start + more_words > @word_limit { return none }
 
+  // The caller gives these pages their real class.
   @words.grow_by(more_words, 0)
-  @runs.grow_by(more_words / page_words, Block { start: 0, mask: 0 })
-  @masks.grow_by(more_words / page_words, 0)
+  @runs.grow_by(more_words / page_words, Block.of(0, 1))
+  @masks.grow_by(more_words / page_words, 1)
   start
 }
 
