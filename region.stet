@@ -48,6 +48,11 @@ pub fn Block.class(self) -> SizeClass {
   @capacity().trailing_zeros()
 }
 
+// The size of a run of blocks like this one.
+fn Block.run_words(self) -> Int { max(@capacity(), page_words) }
+
+fn Block.short_mask(self) -> u8 { u8(min(@mask, large_mask)) }
+
 // A class isn't swept for less than this many free words.
 const sweep_words = 16 * page_words
 
@@ -166,44 +171,45 @@ fn Region.copy_many(edit self, from: Size, to: Size, count: Size) {
 // Gives a class a run of free blocks, or returns false if that would pass the region's limit. A
 // block of several pages is never broken up, so reusing pages can't make the region grow later.
 fn Region.add_run(edit self, class: SizeClass) -> Bool {
-  capacity = size_class.capacity(class)
-  run_words = max(capacity, page_words)
-  spare = if class <= page_class { @take_spare_page() } else { none }
-  run_start = spare else @grow(run_words) else return false
+  run = @reuse_page(class) else @grow(class) else return false
+  stack_blocks(edit @free[class], run)
+  true
+}
 
-  first_page = run_start / page_words
-  for page in first_page..first_page + run_words / page_words {
-    @runs[page] = Block.of(u32(run_start), class)
-    @masks[page] = u8(min(capacity - 1, large_mask))
-  }
+// Gives a spare page to a class, and returns its first block.
+fn Region.reuse_page(edit self, class: SizeClass) -> Block? {
+  if class > page_class { return none }
 
-  // They're stacked last to first, so that lists made one after another lie side by side.
-  edit starts = @free[class]
-  count = run_words >> class
+  run = Block.of(try @take_spare_page(), class)
+  @runs[run.start / page_words] = run
+  @masks[run.start / page_words] = run.short_mask()
+  run
+}
+
+// Adds a run to the region and returns its first block, unless that would pass its limit.
+fn Region.grow(edit self, class: SizeClass) -> Block? {
+  run = Block.of(u32(@words.size), class)
+  if @words.size + run.run_words() > @word_limit { return none }
+
+  @words.grow_by(run.run_words(), 0)
+  @runs.grow_by(run.run_words() / page_words, run)
+  @masks.grow_by(run.run_words() / page_words, run.short_mask())
+  run
+}
+
+// Stacks a run's blocks last to first, so that lists made one after another lie side by side.
+fn stack_blocks(edit starts: List<u32>, run: Block) {
+  count = run.run_words() >> run.class()
   starts.grow_by(count, 0)
-  var start = u32(run_start + run_words)
-  step = u32(capacity)
+  var start = run.start + u32(run.run_words())
+  step = u32(run.capacity())
   for edit slot in starts.last_items(count) {
     start -= step
     slot = start
   }
-
-  true
 }
 
-// Adds whole pages to the region and returns where they start, unless that would pass its limit.
-fn Region.grow(edit self, more_words: Size) -> Int? {
-  start = @words.size
-  if start + more_words > @word_limit { return none }
-
-  // The caller gives these pages their real class.
-  @words.grow_by(more_words, 0)
-  @runs.grow_by(more_words / page_words, Block.of(0, 1))
-  @masks.grow_by(more_words / page_words, 1)
-  start
-}
-
-fn Region.take_spare_page(edit self) -> Int? {
+fn Region.take_spare_page(edit self) -> u32? {
   if @spare_pages.is_empty() {
     // A class is swept once its free blocks have doubled, so each release pays a constant share.
     for class in 1..=page_class {
@@ -213,7 +219,7 @@ fn Region.take_spare_page(edit self) -> Int? {
     }
   }
 
-  Int(try @spare_pages.pop())
+  @spare_pages.pop()
 }
 
 // Takes each page whose blocks are all free away from its class, and makes it a spare one.
