@@ -4,6 +4,9 @@
 // small blocks, or one block of several pages. So any address leads, by its page, to the block that
 // it's in. That is why a block needs no header. The address of a list's last entry says where the
 // list starts, how long it is and how much room it has.
+
+part soundness, proofs/region
+
 import ./size_class { SizeClass }
 
 // The region is addressed in words of four bytes, each of which can hold an entry.
@@ -81,13 +84,18 @@ pub type Region {
   // Where a sweep counts each page's free blocks. At other times they're all 0.
   tallies: List<u16> = [],
   word_limit: Size,
+  loans: ProofOnly<Loans> = proof_only(Loans.new()),
 } where words.size <= max_words
+  claim @word_limit <= max_words
   // Every page has a valid class, as every Block does, and the two tables agree on it.
   claim @masks.size == @runs.size
   claim every page in 0..@runs.size { @masks[page] == min(@runs[page].mask, large_mask) }
 
 pub fn Region.new(word_limit: Size) -> Region {
   require word_limit <= max_words
+
+  claim result.is_sound() and result.words.is_empty()
+  claim every address: Int { result.lent_at(address) is none }
 
   Region { word_limit }
 }
@@ -109,6 +117,11 @@ pub inline fn Region.short_mask_at(self, address: u32) -> u32? {
 
 // Returns none if the address is outside the region.
 pub inline fn Region.block_at(self, address: u32) -> Block? {
+  claim (result is none) == (address / page_words >= @runs.size)
+  claim if are_whole(@runs) and result is some(block) {
+    block.has(address) and is_block(@runs, block.start, block.mask)
+  }
+
   mask = try @short_mask_at(address)
   if mask != large_mask { return Block.around(address, mask) }
 
@@ -118,20 +131,72 @@ pub inline fn Region.block_at(self, address: u32) -> Block? {
 
 // Returns none, and changes nothing, if no such block is free and the region can't grow enough.
 pub inline fn Region.allocate(edit self, class: SizeClass) -> Block? {
+  claim if (old self).is_sound() { @is_sound() }
+  claim if (old self).is_sound() {
+    if result is some(block) {
+      block.capacity() == size_class.capacity(class)
+        and @has_lent(block)
+        and @has_swapped(old self, none, block)
+    } else {
+      @is_like(old self) and @lacks_room(size_class.capacity(class))
+    }
+  }
+
   if @free[class].is_empty() and not @add_run(class) { return none }
   @take_free(class)
 }
 
 // Returns a block that was free, if there's one to be had without growing.
 pub inline fn Region.take_free(edit self, class: SizeClass) -> Block? {
-  Block.of(try @free[class].pop(), class)
+  claim if (old self).is_sound() { @is_sound() }
+  claim (result is none) == (old @free[class]).is_empty()
+  claim if result is none { @is_like(old self) }
+  claim @words == old @words
+  claim if (old self).is_sound() and result is some(block) {
+    block.capacity() == size_class.capacity(class)
+      and @has_lent(block)
+      and @has_swapped(old self, none, block)
+  }
+
+  block = Block.of(try @free[class].pop(), class)
+  @loans = proof_only(@loans.marked(block, block))
+  proof if (old self).is_sound() { lending_is_sound(old self, self, class, block) }
+  block
 }
 
-pub inline fn Region.release(edit self, block: Block) { @free[block.class()].push(block.start) }
+pub inline fn Region.release(edit self, block: Block) { @release_in(block.class(), block) }
+
+inline fn Region.release_in(edit self, class: SizeClass, block: Block) {
+  proved require size_class.capacity(class) == block.capacity()
+
+  claim @words == old @words
+  claim if (old self).is_sound() and (old self).has_lent(block) {
+    @is_sound() and @has_swapped(old self, block, none)
+  }
+
+  @free[class].push(block.start)
+  @loans = proof_only(@loans.marked(block, none))
+  proof if (old self).is_sound() and (old self).has_lent(block) {
+    releasing_is_sound(old self, self, class, block)
+  }
+}
 
 // Moves a block's first words to a new one, and returns where that starts. If there's no room for
 // it, it returns none and they stay where they are.
 pub inline fn Region.move(edit self, block: Block, count: Size, class: SizeClass) -> u32? {
+  spec is_fair = (old self).is_sound()
+    and (old self).has_lent(block)
+    and count <= min(block.capacity(), size_class.capacity(class))
+
+  claim if is_fair { @is_sound() }
+  claim if is_fair {
+    if result is some(start) {
+      @has_moved(old self, block, count, start, size_class.capacity(class))
+    } else {
+      @is_like(old self) and @lacks_room(size_class.capacity(class))
+    }
+  }
+
   start = (try @allocate(class)).start
   @copy_words(block.start, start, count)
   @release(block)
@@ -142,17 +207,30 @@ pub inline fn Region.move(edit self, block: Block, count: Size, class: SizeClass
 // returns none, and changes nothing, for a larger block or if it would have to do any more than
 // that.
 pub inline fn Region.double_quickly(edit self, block: Block) -> u32? {
+  spec is_fair = (old self).is_sound() and (old self).has_lent(block)
+
+  claim if (old self).is_sound() and result is none { @is_sound() and @is_like(old self) }
+  claim if result is not none { block.mask <= 3 }
+  claim if is_fair and result is some(start) {
+    @is_sound() and @has_moved(old self, block, block.capacity(), start, 2 * block.capacity())
+  }
+
   // Four words are copied from either size, since a branch between them would be hard to predict.
   if block.mask > 3 or Int(block.start) + 4 > @words.size { return none }
   class = block.mask / 2 + 1
-  start = try @free[class + 1].pop()
+  start = (try @take_free(class + 1)).start
   @words.copy_items(block.start, start, 4)
-  @free[class].push(block.start)
+  @release_in(class, block)
   start
 }
 
 // Copies words within the region. The two ranges may overlap.
 pub inline fn Region.copy_words(edit self, from: Size, to: Size, count: Size) {
+  claim identical(self, Region { ..old self, words: @words }) and @words.size == old @words.size
+  claim every at in 0..@words.size {
+    @words.get(at) == (old @words).get(if to <= at < to + count { at - to + from } else { at })
+  }
+
   if count == 0 { return }
   if count > 3 { return @copy_many(from, to, count) }
 
@@ -171,48 +249,101 @@ fn Region.copy_many(edit self, from: Size, to: Size, count: Size) {
 // Gives a class a run of free blocks, or returns false if that would pass the region's limit. A
 // block of several pages is never broken up, so reusing pages can't make the region grow later.
 fn Region.add_run(edit self, class: SizeClass) -> Bool {
+  claim if (old self).is_sound() { @is_sound() }
+  claim if (old self).is_sound() {
+    if result {
+      not @free[class].is_empty() and @has_swapped(old self, none, none)
+    } else {
+      @is_like(old self) and @lacks_room(size_class.capacity(class))
+    }
+  }
+
   run = @reuse_page(class) else @grow(class) else return false
+  spec before = self
   stack_blocks(edit @free[class], run)
+  proof if (old self).is_sound() { stacking_is_sound(before, self, class, run) }
   true
 }
 
 // Gives a spare page to a class, and returns its first block.
 fn Region.reuse_page(edit self, class: SizeClass) -> Block? {
+  claim @is_like(old self)
+  claim if (old self).is_sound() { @is_sound() }
+  claim if (old self).is_sound() and result is some(run) {
+    run.mask == mask_of(class) and @is_vacant(run)
+  }
+
   if class > page_class { return none }
 
   run = Block.of(try @take_spare_page(), class)
+  spec before = self
   @runs[run.start / page_words] = run
   @masks[run.start / page_words] = run.short_mask()
+  proof if (old self).is_sound() { relabeling_is_sound(before, self, run) }
   run
 }
 
 // Adds a run to the region and returns its first block, unless that would pass its limit.
 fn Region.grow(edit self, class: SizeClass) -> Block? {
+  claim if result is none {
+    identical(self, old self) and @lacks_room(size_class.capacity(class))
+  }
+
+  claim if (old self).is_sound() and result is some(run) {
+    @is_sound()
+      and run.mask == mask_of(class)
+      and @is_vacant(run)
+      and @has_swapped(old self, none, none)
+  }
+
   run = Block.of(u32(@words.size), class)
   if @words.size + run.run_words() > @word_limit { return none }
 
   @words.grow_by(run.run_words(), 0)
   @runs.grow_by(run.run_words() / page_words, run)
   @masks.grow_by(run.run_words() / page_words, run.short_mask())
+  proof if (old self).is_sound() { growing_is_sound(old self, self, run) }
   run
 }
 
 // Stacks a run's blocks last to first, so that lists made one after another lie side by side.
 fn stack_blocks(edit starts: List<u32>, run: Block) {
+  claim starts.size > old starts.size and starts[..old starts.size] == old starts
+  claim if run.start % page_words == 0 { are_blocks_of(starts[old starts.size..], run) }
+
   count = run.run_words() >> run.class()
   starts.grow_by(count, 0)
   var start = run.start + u32(run.run_words())
   step = u32(run.capacity())
-  for edit slot in starts.last_items(count) {
+  prove count * step == run.run_words() by { cases run.class() }
+  for done, edit slot in starts.last_items(count) {
+    invariant starts.size == old starts.size + count and starts[..old starts.size] == old starts
+    invariant start == run.start + (count - done) * step
+    invariant every at in old starts.size..old starts.size + done { starts[at] >= start }
+    invariant if run.start % page_words == 0 {
+      are_blocks_of(starts[old starts.size..old starts.size + done], run)
+    }
+
     start -= step
+    proof nth_starts_block(run, count - done - 1, start)
     slot = start
   }
 }
 
 fn Region.take_spare_page(edit self) -> u32? {
+  claim @is_like(old self)
+  claim if (old self).is_sound() { @is_sound() }
+  claim if (old self).is_sound() and result is some(start) {
+    is_idle(start, @runs, @loans)
+      and is_unlisted(@free, @spare_pages, start / page_words, start / page_words + 1)
+  }
+
   if @spare_pages.is_empty() {
     // A class is swept once its free blocks have doubled, so each release pays a constant share.
     for class in 1..=page_class {
+      invariant @is_like(old self)
+      invariant if (old self).is_sound() { @is_sound() }
+
       count = @free[class].size
       @swept_counts[class] = min(@swept_counts[class], count)
       if count >= 2 * @swept_counts[class] and count >= sweep_words >> class { @sweep(class) }
@@ -224,19 +355,85 @@ fn Region.take_spare_page(edit self) -> u32? {
 
 // Takes each page whose blocks are all free away from its class, and makes it a spare one.
 fn Region.sweep(edit self, class: SizeClass) {
-  blocks_in_page = page_words >> class
-  first_new = @spare_pages.size
+  proved require class <= page_class
+
+  claim @is_like(old self)
+  claim if (old self).is_sound() { @is_sound() }
+
   @tallies.grow_to(@masks.size, 0)
-  edit tallies = @tallies[..]
-  edit starts = @free[class]
-  for start in starts {
+  take_full_pages(edit @free[class], page_words >> class, edit @tallies, edit @spare_pages)
+  @swept_counts[class] = @free[class].size
+  proof if (old self).is_sound() {
+    prove every page in 0..@tallies.size {
+      count_in(old @free[class], page) <= page_words >> class
+    } by {
+      page_is_counted(old self, class, page)
+    }
+
+    sweeping_is_sound(old self, self, class)
+  }
+}
+
+// Removes the free blocks that fill a page, and adds those pages to the spare ones.
+fn take_full_pages(
+  edit starts: List<u32>,
+  blocks_in_page: Int,
+  edit tallies: [u16],
+  edit spare: List<u32>,
+) {
+  spec is_fair = are_zero(old tallies)
+    and every page in 0..(old tallies).size { count_in(old starts, page) <= blocks_in_page }
+
+  proved require blocks_in_page >= 1
+
+  claim (old spare).is_prefix_of(spare)
+  claim if is_fair { are_zero(tallies) }
+  claim if is_fair {
+    are_pages_with(spare[old spare.size..], blocks_in_page, old starts, tallies.size)
+  }
+
+  claim if is_fair {
+    every start in starts {
+      (old starts).has(start) and count_in(old starts, start / page_words) < blocks_in_page
+    }
+  }
+
+  claim if are_distinct(old starts) { are_distinct(starts) }
+
+  first_new = spare.size
+  for done, start in starts {
+    invariant (old spare).is_prefix_of(spare)
+    invariant every seen in starts[..done] { seen / page_words < tallies.size }
+    invariant if is_fair {
+      every page in 0..tallies.size { tallies[page] == count_in(starts[..done], page) }
+    }
+
+    invariant if is_fair {
+      are_pages_with(spare[first_new..], blocks_in_page, starts[..done], tallies.size)
+    }
+
     page = start / page_words
     tallies[page] += 1
-    if tallies[page] == blocks_in_page { @spare_pages.push(page * page_words) }
+    if tallies[page] == blocks_in_page { spare.push(page * page_words) }
+    proof counts_one_more(starts, done)
   }
 
   starts.retain(start => tallies[start / page_words] != blocks_in_page)
+  prove if is_fair {
+    every page in 0..tallies.size {
+      tallies[page] == 0
+        or not avoids(starts, page, page + 1)
+        or not avoids(spare[first_new..], page, page + 1)
+    }
+  }
+
+  clear_tallies(edit tallies, starts)
+  clear_tallies(edit tallies, spare[first_new..])
+}
+
+fn clear_tallies(edit tallies: [u16], starts: [u32]) {
+  claim every page in 0..tallies.size { tallies[page] == 0 or tallies[page] == (old tallies)[page] }
+  claim every start in starts { tallies.get(start / page_words) == 0 }
+
   for start in starts { tallies[start / page_words] = 0 }
-  for start in @spare_pages[first_new..] { tallies[start / page_words] = 0 }
-  @swept_counts[class] = starts.size
 }

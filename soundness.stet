@@ -1,0 +1,236 @@
+// What it means for a region to be sound, in the terms that the allocator's claims use. None of
+// this is compiled.
+part of region
+
+// For each address, the block in use that has it. So two blocks in use can't overlap.
+pub spec type Loans { blocks: List<Block?> }
+
+pub spec fn Loans.at(self, address: Int) -> Block? {
+  opaque
+  if 0 <= address < @blocks.size { @blocks[address] } else { none }
+}
+
+spec fn Loans.new() -> Loans {
+  opaque
+
+  claim every address: Int { result.at(address) is none }
+
+  Loans { blocks: [] }
+}
+
+// Returns these loans, with `owner` at each of the block's addresses.
+spec fn Loans.marked(self, block: Block, owner: Block?) -> Loans {
+  opaque
+
+  claim every address: Int {
+    result.at(address) == if block.has(address) { owner } else { @at(address) }
+  }
+
+  addresses = range_list(0, max(@blocks.size, block.end()))
+  Loans { blocks: addresses.map(address => if block.has(address) { owner } else { @at(address) }) }
+}
+
+pub spec fn Block.end(self) -> Int { Int(@start) + @mask + 1 }
+
+pub spec fn Block.has(self, address: Int) -> Bool { @start <= address < @end() }
+
+// The block that has this address, if it has been allocated and not released.
+pub spec fn Region.lent_at(self, address: Int) -> Block? { @loans.at(address) }
+
+pub spec fn Region.has_lent(self, block: Block) -> Bool { @lent_at(block.start) == block }
+
+// Whether the page tables describe the blocks that are in use, and no block is both free and in
+// use, or free twice. Only releasing a block that isn't in use can make this false.
+pub spec fn Region.is_sound(self) -> Bool {
+  @words.size == @runs.size * page_words
+    and are_whole(@runs)
+    and are_lent(@loans, @runs)
+    and are_spare(@spare_pages, @runs, @loans)
+    and are_all_free(@free, @runs, @loans, @spare_pages)
+    and are_zero(@tallies)
+}
+
+// What a sound region's user can rely on, at any address in a block that's in use.
+pub proof fn lent_block_is_whole(region: Region, address: Int) {
+  require region.is_sound()
+
+  claim if region.lent_at(address) is some(block) {
+    block.has(address)
+      and block.end() <= region.words.size
+      and every other in Int(block.start)..block.end() { region.lent_at(other) == block }
+  }
+
+  if region.lent_at(address) is some(block) { block_is_in_run(region.runs, block) }
+}
+
+// Whether the limit leaves too little room for the region to grow by a block of this capacity.
+pub spec fn Region.lacks_room(self, capacity: Int) -> Bool {
+  @words.size + max(capacity, page_words) > @word_limit
+}
+
+// Whether the same blocks are in use, with the same words in them, under the same limit.
+pub spec fn Region.is_like(self, before: Region) -> Bool {
+  @loans == before.loans and @words == before.words and @word_limit == before.word_limit
+}
+
+// The block in use that has this address, unless it's this one.
+pub spec fn Region.other_at(self, address: Int, block: Block?) -> Block? {
+  if @lent_at(address) == block { none } else { @lent_at(address) }
+}
+
+// Whether `come` is in use in place of `gone`, and every other block in use is just as it was.
+pub spec fn Region.has_swapped(self, before: Region, gone: Block?, come: Block?) -> Bool {
+  @word_limit == before.word_limit and every address: Int {
+    @other_at(address, come) == before.other_at(address, gone)
+      and (@other_at(address, come) is none or @words.get(address) == before.words.get(address))
+  }
+}
+
+// Whether the block's first words have gone to a new block, which starts here.
+pub spec fn Region.has_moved(
+  self,
+  before: Region,
+  block: Block,
+  count: Int,
+  start: u32,
+  capacity: Int,
+) -> Bool {
+  @lent_at(start) is some(moved)
+    and moved.start == start
+    and moved.capacity() == capacity
+    and @has_swapped(before, block, moved)
+    and every at in 0..count { @words.get(start + at) == before.words.get(block.start + at) }
+}
+
+// Whether each page is one of its run's, and all of that run's pages say so.
+spec fn are_whole(runs: [Block]) -> Bool {
+  opaque
+  every page in 0..runs.size { is_in_run(runs, page) }
+}
+
+spec fn is_in_run(runs: [Block], page: Int) -> Bool {
+  require 0 <= page < runs.size
+
+  run = runs[page]
+  first = Int(run.start) / page_words
+  end = first + pages_in(run)
+  run.start % page_words == 0
+    and first <= page < end <= runs.size
+    and every other in first..end { runs[other] == run }
+}
+
+spec fn pages_in(run: Block) -> Int { max((Int(run.mask) + 1) / page_words, 1) }
+
+// Whether the page tables have a block with this start and mask.
+spec fn is_block(runs: [Block], start: u32, mask: Int) -> Bool {
+  page = start / page_words
+  page < runs.size and runs[page].mask == mask and starts_block(runs[page], start)
+}
+
+spec fn starts_block(run: Block, start: u32) -> Bool {
+  opaque
+  if run.mask < page_words { start & run.mask == 0 } else { start == run.start }
+}
+
+// Whether each block in use is one that the page tables have, and is in use as a whole.
+spec fn are_lent(loans: Loans, runs: [Block]) -> Bool {
+  opaque
+  every address: Int {
+    if loans.at(address) is some(block) {
+      block.has(address) and is_block(runs, block.start, block.mask) and is_lent(loans, block)
+    }
+  }
+}
+
+spec fn is_lent(loans: Loans, block: Block) -> Bool {
+  opaque
+  every address in Int(block.start)..block.end() { loans.at(address) == block }
+}
+
+spec fn are_spare(pages: [u32], runs: [Block], loans: Loans) -> Bool {
+  opaque
+  are_distinct(pages) and every start in pages { is_idle(start, runs, loans) }
+}
+
+// Whether this is the start of a page that's a run by itself, and has no block in use.
+spec fn is_idle(start: u32, runs: [Block], loans: Loans) -> Bool {
+  page = start / page_words
+  start % page_words == 0
+    and page < runs.size
+    and runs[page].mask < page_words
+    and is_unused(loans, start, Int(start) + page_words)
+}
+
+spec fn is_unused(loans: Loans, start: Int, end: Int) -> Bool {
+  every address in start..end { loans.at(address) is none }
+}
+
+spec fn are_all_free(free: [List<u32>], runs: [Block], loans: Loans, spare: [u32]) -> Bool {
+  opaque
+  every class in 0..free.size { are_free(free[class], class, runs, loans, spare) }
+}
+
+spec fn are_free(starts: [u32], class: Int, runs: [Block], loans: Loans, spare: [u32]) -> Bool {
+  opaque
+  are_distinct(starts) and every start in starts { is_free(start, class, runs, loans, spare) }
+}
+
+spec fn is_free(start: u32, class: Int, runs: [Block], loans: Loans, spare: [u32]) -> Bool {
+  is_block(runs, start, mask_of(class))
+    and loans.at(start) is none
+    and every page in spare { page / page_words != start / page_words }
+}
+
+spec fn mask_of(class: Int) -> Int {
+  if class < 0 { 0 } else { (1 << class) - 1 }
+}
+
+spec fn are_distinct(starts: [u32]) -> Bool {
+  every j in 0..starts.size {
+    every i in 0..j { starts[i] != starts[j] }
+  }
+}
+
+spec fn are_zero(tallies: [u16]) -> Bool {
+  every tally in tallies { tally == 0 }
+}
+
+// Whether a run has its pages, but none of its blocks is in use or free yet.
+spec fn Region.is_vacant(self, run: Block) -> Bool {
+  first = Int(run.start) / page_words
+  first < @runs.size
+    and @runs[first] == run
+    and is_unused(@loans, run.start, (first + pages_in(run)) * page_words)
+    and is_unlisted(@free, @spare_pages, first, first + pages_in(run))
+}
+
+// Whether no free block or spare page is in these pages.
+spec fn is_unlisted(free: [List<u32>], spare: [u32], first: Int, end: Int) -> Bool {
+  avoids(spare, first, end) and every starts in free { avoids(starts, first, end) }
+}
+
+spec fn avoids(starts: [u32], first: Int, end: Int) -> Bool {
+  every start in starts { not (first <= start / page_words < end) }
+}
+
+// Whether these are different blocks of the run.
+spec fn are_blocks_of(starts: [u32], run: Block) -> Bool {
+  are_distinct(starts) and every start in starts {
+    run.start <= start < run.start + page_words and starts_block(run, start)
+  }
+}
+
+spec fn count_in(starts: [u32], page: Int) -> Int {
+  starts.count(start => start / page_words == page)
+}
+
+// Whether these are the starts of just those pages that have at least `count` of the blocks.
+spec fn are_pages_with(pages: [u32], count: Int, starts: [u32], page_count: Int) -> Bool {
+  are_distinct(pages)
+    and (every start in pages {
+      start % page_words == 0 and count_in(starts, start / page_words) >= count
+    })
+    and every page in 0..page_count {
+      count_in(starts, page) < count or any start in pages { start / page_words == page }
+    }
+}
