@@ -7,7 +7,7 @@
 
 pub module
 
-part freezing
+part freezing, promises
 
 import parallel
 import ./handle_word { Word, all_ones_if }
@@ -69,17 +69,31 @@ pub fn Pool.list_of(edit self, values: [u32]) -> Handle fails Full {
 
 // Lends a list's entries in order, without copying them.
 pub inline fn Pool.values(self, list: Handle) -> [u32] {
+  claim if @owns(list) { result == @entries(list) }
+
   span = @span_of(list) else return list.word.own_values()
   @region.words[span.start()..span.end()]
 }
 
 // Returns how many entries the list's block has room for, or 0 if it has no block.
 pub fn Pool.capacity(self, list: Handle) -> Size {
+  claim if @owns(list) { result == @room_of(list) }
+
   span = @span_of(list) else return 0
   span.block.capacity()
 }
 
 pub inline fn Pool.append(edit self, edit list: Handle, value: u32) fails Full {
+  spec wanted = (old self).entries(old list) + [value]
+
+  claim if (old self).owns(old list) and succeeds {
+    @has_grown_to(old self, old list, list, wanted)
+  }
+
+  claim if (old self).owns(old list) and fails {
+    @has_refused(old self, old list, list, wanted.size)
+  }
+
   if not @append_quickly(edit list, value) { @append_slowly(edit list, value) }
 }
 
@@ -249,6 +263,14 @@ fn ending_before(end: Int) -> Word { Word.of(:stored(end - 1)) }
 
 // Returns none if the list has no block.
 inline fn Pool.span_of(self, list: Handle) -> Span? {
+  claim if @owns(list) {
+    if result is some(span) {
+      span.block == @block_of(list) and list.word.content() is :stored(last) and span.last == last
+    } else {
+      list.word.content() is not :stored(_)
+    }
+  }
+
   last = list.word.possible_address()
   if @region.block_at(last) is some(block) { return Span { block, last } }
   if list.word.content() is :stored(_) { panic("a handle was used with the wrong pool") }
@@ -258,6 +280,13 @@ inline fn Pool.span_of(self, list: Handle) -> Span? {
 // Does the appends that take only a few instructions, or returns false and changes nothing. In a
 // large pool each one waits for memory, and the shorter they are, the more of those waits overlap.
 inline fn Pool.append_quickly(edit self, edit list: Handle, value: u32) -> Bool {
+  spec wanted = (old self).entries(old list) + [value]
+
+  claim if (old self).owns(old list) and result { @has_grown_to(old self, old list, list, wanted) }
+  claim if (old self).owns(old list) and fits_in_handle(wanted) { result }
+  claim result or identical(list, old list)
+  claim if (old self).owns(old list) and not result { @is_unchanged(old self) }
+
   last = list.word.possible_address()
   if @region.short_mask_at(last) is some(mask) {
     var place = Int(last) + 1
@@ -286,6 +315,18 @@ inline fn Pool.append_quickly(edit self, edit list: Handle, value: u32) -> Bool 
 }
 
 fn Pool.append_slowly(edit self, edit list: Handle, value: u32) fails Full {
+  spec wanted = (old self).entries(old list) + [value]
+
+  proved require not (@owns(list) and fits_in_handle(wanted))
+
+  claim if (old self).owns(old list) and succeeds {
+    @has_grown_to(old self, old list, list, wanted)
+  }
+
+  claim if (old self).owns(old list) and fails {
+    @has_refused(old self, old list, list, wanted.size)
+  }
+
   end = @lengthen(edit list, 1)
   @region.words[end - 1] = value
 }
@@ -293,6 +334,27 @@ fn Pool.append_slowly(edit self, edit list: Handle, value: u32) fails Full {
 // Adds entries to the end of a list, for the caller to fill in, and returns the address after them.
 // Afterward the list has a block.
 inline fn Pool.lengthen(edit self, edit list: Handle, more: Size) -> Int fails Full {
+  spec kept = (old self).entries(old list)
+  spec wanted = kept.size + more
+
+  claim if (old self).owns(old list) and succeeds {
+    @has_changed_only(old self, old list, list)
+      and @block_of(list) is some(block)
+      and result == block.start + wanted
+      and list.word.content() is :stored(last)
+      and last == result - 1
+      and (every at in 0..kept.size { @region.words.get(block.start + at) == kept[at] })
+      and if wanted <= (old self).room_of(old list) {
+        block == (old self).block_of(old list)
+      } else {
+        block.capacity() < max(2 * wanted, 3)
+      }
+  }
+
+  claim if (old self).owns(old list) and fails and more > 0 {
+    @has_refused(old self, old list, list, wanted)
+  }
+
   end = if @span_of(list) is some(span) {
     length = span.length() + more
     if size_class.fits(span.block.capacity(), length) {
@@ -315,6 +377,14 @@ inline fn Pool.lengthen(edit self, edit list: Handle, more: Size) -> Int fails F
 
 // Cuts a list down to the first entries of its block.
 inline fn Pool.shorten(edit self, edit list: Handle, block: Block, length: Size) {
+  spec had = (old self).entries(old list)
+
+  claim if (old self).owns(old list)
+      and (old self).block_of(old list) == block
+      and length <= had.size {
+    @has_shrunk_to(old self, old list, list, had[..length])
+  }
+
   if not size_class.is_sparse(block.capacity(), length) {
     list.word = ending_before(Int(block.start) + length)
   } else if length == 0 {

@@ -111,6 +111,15 @@ pub fn Region.used_words(self) -> Size {
 // region. No block starts at an address that has any of those bits.
 pub inline fn Region.short_mask_at(self, address: u32) -> u32? {
   claim if result is some(mask) { is_mask(mask) }
+  claim if @is_sound() { (result is none) == (address >= @words.size) }
+  claim if @is_sound() and @lent_at(address) is some(block) {
+    result is some(mask) and block.is_found_by(address, mask)
+  }
+
+  proof if @is_sound() and @lent_at(address) is some(block) {
+    short_mask_fits(self, address)
+    offset_is_masked(block, u32(block.short_mask()), address)
+  }
 
   u32(try @masks.get(address / page_words))
 }
@@ -120,6 +129,13 @@ pub inline fn Region.block_at(self, address: u32) -> Block? {
   claim (result is none) == (address / page_words >= @runs.size)
   claim if are_whole(@runs) and result is some(block) {
     block.has(address) and is_block(@runs, block.start, block.mask)
+  }
+
+  claim if @is_sound() and @lent_at(address) is some(block) { result == block } by {
+    short_mask_fits(self, address)
+    if @lent_at(address) is some(lent) and result is some(found) {
+      blocks_are_apart(@runs, lent, found)
+    }
   }
 
   mask = try @short_mask_at(address)

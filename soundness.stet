@@ -34,10 +34,25 @@ pub spec fn Block.end(self) -> Int { Int(@start) + @mask + 1 }
 
 pub spec fn Block.has(self, address: Int) -> Bool { @start <= address < @end() }
 
+// What a short mask tells of the block that has this address.
+pub spec fn Block.is_found_by(self, address: u32, mask: u32) -> Bool {
+  is_last = Int(address) + 1 == @end()
+  ends_row = (Int(address) + 1) & mask == 0
+  mask == min(@mask, large_mask)
+    and if mask == large_mask {
+      ends_row or not is_last
+    } else {
+      ends_row == is_last and address & ~mask == @start and address & mask == address - @start
+    }
+}
+
 // The block that has this address, if it has been allocated and not released.
 pub spec fn Region.lent_at(self, address: Int) -> Block? { @loans.at(address) }
 
-pub spec fn Region.has_lent(self, block: Block) -> Bool { @lent_at(block.start) == block }
+pub spec fn Region.has_lent(self, block: Block) -> Bool {
+  block.end() <= @words.size
+    and every address in Int(block.start)..block.end() { @lent_at(address) == block }
+}
 
 // Whether the page tables describe the blocks that are in use, and no block is both free and in
 // use, or free twice. Only releasing a block that isn't in use can make this false.
@@ -54,11 +69,7 @@ pub spec fn Region.is_sound(self) -> Bool {
 pub proof fn lent_block_is_whole(region: Region, address: Int) {
   require region.is_sound()
 
-  claim if region.lent_at(address) is some(block) {
-    block.has(address)
-      and block.end() <= region.words.size
-      and every other in Int(block.start)..block.end() { region.lent_at(other) == block }
-  }
+  claim if region.lent_at(address) is some(block) { block.has(address) and region.has_lent(block) }
 
   if region.lent_at(address) is some(block) { block_is_in_run(region.runs, block) }
 }
@@ -96,6 +107,7 @@ pub spec fn Region.has_moved(
   capacity: Int,
 ) -> Bool {
   @lent_at(start) is some(moved)
+    and @has_lent(moved)
     and moved.start == start
     and moved.capacity() == capacity
     and @has_swapped(before, block, moved)

@@ -67,7 +67,7 @@ proof fn lending_is_sound(before: Region, after: Region, class: SizeClass, block
   require after.loans == before.loans.marked(block, block)
 
   claim after.is_sound()
-  claim is_unused(before.loans, block.start, block.end())
+  claim block.end() <= after.words.size and is_unused(before.loans, block.start, block.end())
   claim every address: Int { before.lent_at(address) != block }
 
   (runs, spare) = (before.runs, before.spare_pages)
@@ -329,4 +329,30 @@ proof fn sweeping_is_sound(before: Region, after: Region, class: SizeClass) {
       avoids(added, start / page_words, start / page_words + 1)
     }
   }
+}
+
+// Every block starts and ends at a multiple of its short mask plus one.
+proof fn short_mask_fits(region: Region, address: u32) {
+  require region.is_sound()
+
+  claim if region.lent_at(address) is some(block) {
+    address / page_words < region.runs.size
+      and is_block(region.runs, block.start, block.mask)
+      and block.has(address)
+      and region.runs[address / page_words].mask == block.mask
+      and block.start & u32(block.short_mask()) == 0
+  }
+
+  if region.lent_at(address) is some(block) {
+    prove is_block(region.runs, block.start, block.mask) and block.has(address)
+    block_is_in_run(region.runs, block)
+    prove is_in_run(region.runs, block.start / page_words)
+    unfold starts_block(region.runs[block.start / page_words], block.start)
+  }
+}
+
+proof fn offset_is_masked(block: Block, mask: u32, address: u32) {
+  require mask == min(block.mask, large_mask), block.start & mask == 0, block.has(address)
+
+  claim block.is_found_by(address, mask)
 }

@@ -1,0 +1,92 @@
+// The terms in which a pool's claims are stated. None of this is compiled.
+part of listpool
+
+// Whether the list is one of this pool's, and no other pool's handle has damaged the pool. Every
+// promise about a list depends on this, and every call keeps it true.
+pub spec fn Pool.owns(self, list: Handle) -> Bool {
+  @region.is_sound() and (list.word.content() is not :stored(_) or @block_of(list) is not none)
+}
+
+// A list's values in order, which is what `values` returns.
+pub spec fn Pool.entries(self, list: Handle) -> [u32] {
+  match list.word.content() {
+    :empty => []
+    :single(value) => [value]
+    :stored(last) => {
+      block = @block_of(list) else return []
+      @region.words[block.start..last + 1]
+    }
+  }
+}
+
+// The block in use that a handle points into.
+internal spec fn Pool.block_of(self, list: Handle) -> Block? {
+  :stored(last) = list.word.content() else return none
+  block = try @region.lent_at(last)
+  if block.has(last) and @region.has_lent(block) { block } else { none }
+}
+
+pub spec fn Pool.room_of(self, list: Handle) -> Int {
+  if @block_of(list) is some(block) { block.capacity() } else { 0 }
+}
+
+// Whether `now` has taken the place of `was`. No other block was written to, taken or freed.
+pub spec fn Pool.has_changed_only(self, before: Pool, was: Handle, now: Handle) -> Bool {
+  @owns(now) and @region.has_swapped(before.region, before.block_of(was), @block_of(now))
+}
+
+// Whether every list is just as it was.
+pub spec fn Pool.is_unchanged(self, before: Pool) -> Bool {
+  @region.is_sound() and @region.is_like(before.region)
+}
+
+// Whether a list of this length may be refused a block, since one that's twice as long, or a page,
+// would take the region past its limit.
+pub spec fn Pool.is_too_full_for(self, length: Int) -> Bool { @region.lacks_room(2 * length) }
+
+// The rule for a list that's no shorter than it was. It only moves if it doesn't fit, and then to
+// the smallest block that holds it.
+pub spec fn Pool.has_grown(self, before: Pool, was: Handle, now: Handle) -> Bool {
+  values = @entries(now)
+  if values.size <= before.room_of(was) { return @block_of(now) == before.block_of(was) }
+  if fits_in_handle(values) { return @block_of(now) is none }
+  values.size <= @room_of(now) < max(2 * values.size, 3)
+}
+
+// The rule for a list that has been cut down. It only moves once its block is down to a quarter
+// full, and then to the smallest one with room for another entry, if the pool has room for that.
+pub spec fn Pool.has_shrunk(self, before: Pool, was: Handle, now: Handle) -> Bool {
+  length = @entries(now).size
+  has_stayed = @block_of(now) == before.block_of(was)
+  if length == 0 { return @block_of(now) is none }
+  if before.room_of(was) < 4 * length { return has_stayed }
+  length < @room_of(now) <= 2 * length or (has_stayed and before.is_too_full_for(length))
+}
+
+spec fn fits_in_handle(values: [u32]) -> Bool {
+  values.size == 0 or (values.size == 1 and values[0] < 1 << 31)
+}
+
+// What a call that lengthens a list to these values promises, if it succeeds.
+pub spec fn Pool.has_grown_to(self, before: Pool, was: Handle, now: Handle, values: [u32]) -> Bool {
+  @entries(now) == values and @has_changed_only(before, was, now) and @has_grown(before, was, now)
+}
+
+// What a call that cuts a list down to these values promises.
+pub spec fn Pool.has_shrunk_to(
+  self,
+  before: Pool,
+  was: Handle,
+  now: Handle,
+  values: [u32],
+) -> Bool {
+  @entries(now) == values and @has_changed_only(before, was, now) and @has_shrunk(before, was, now)
+}
+
+// What a call that would have given a list this length promises, if it fails.
+pub spec fn Pool.has_refused(self, before: Pool, was: Handle, now: Handle, length: Int) -> Bool {
+  identical(now, was)
+    and @is_unchanged(before)
+    and length > before.room_of(was)
+    and before.is_too_full_for(length)
+}
