@@ -42,7 +42,11 @@ Full is Shown {
 }
 
 // Returns a new list with no entries, which can be used with any pool.
-pub fn Handle.empty() -> Handle { Handle { word: Word.of(:empty) } }
+pub fn Handle.empty() -> Handle {
+  claim result.is_empty()
+
+  Handle { word: Word.of(:empty) }
+}
 
 pub fn Handle.is_empty(self) -> Bool { @word.content() is :empty }
 
@@ -51,6 +55,8 @@ pub fn Handle.take(edit self) -> Handle { replace(edit self, Handle.empty()) }
 
 // The region starts empty. It grows in pages of 4 KiB, and never past max_bytes.
 pub fn Pool.new(max_bytes: ByteLimit = max_region_bytes) -> Pool {
+  claim result.owns(Handle.empty()) and result.region_bytes() == 0
+
   Pool { region: Region.new(max_bytes / region.word_bytes) }
 }
 
@@ -62,6 +68,16 @@ pub fn Pool.used_bytes(self) -> Size { @region.used_words() * region.word_bytes 
 
 // Returns a new list with these values.
 pub fn Pool.list_of(edit self, values: [u32]) -> Handle fails Full {
+  spec nothing = Handle.empty()
+
+  claim if (old self).owns(nothing) and succeeds {
+    @has_grown_to(old self, nothing, result, values)
+  }
+
+  claim if (old self).owns(nothing) and fails {
+    @has_refused(old self, nothing, nothing, values.size) and not fits_in_handle(values)
+  }
+
   var list = Handle.empty()
   @extend(edit list, values)
   list
@@ -99,6 +115,18 @@ pub inline fn Pool.append(edit self, edit list: Handle, value: u32) fails Full {
 
 // Appends several values, and moves the list at most once.
 pub fn Pool.extend(edit self, edit list: Handle, values: [u32]) fails Full {
+  spec wanted = (old self).entries(old list) + values
+
+  claim if (old self).owns(old list) and succeeds {
+    @has_grown_to(old self, old list, list, wanted)
+  }
+
+  claim if (old self).owns(old list) and fails {
+    @has_refused(old self, old list, list, wanted.size)
+  }
+
+  claim if (old self).owns(old list) and fits_in_handle(wanted) { succeeds }
+
   if values.is_empty() { return }
   if list.is_empty() and Word.holding(values) is some(word) {
     list.word = word
@@ -111,7 +139,17 @@ pub fn Pool.extend(edit self, edit list: Handle, values: [u32]) fails Full {
 
 // Puts a value at this position, and shifts the later entries up.
 pub inline fn Pool.insert(edit self, edit list: Handle, at: Int, value: u32) fails Full {
+  spec had = (old self).entries(old list)
+
   require 0 <= at <= @values(list).size
+
+  claim if (old self).owns(old list) and succeeds {
+    @has_grown_to(old self, old list, list, had[..at] + [value] + had[at..])
+  }
+
+  claim if (old self).owns(old list) and fails {
+    @has_refused(old self, old list, list, had.size + 1)
+  }
 
   later_count = @values(list).size - at
   if list.is_empty() and Word.holding([value]) is some(word) {
@@ -127,7 +165,15 @@ pub inline fn Pool.insert(edit self, edit list: Handle, at: Int, value: u32) fai
 // Replaces the entry at this position. It only needs a new block if a large value replaces a list's
 // single small one.
 pub fn Pool.set(edit self, edit list: Handle, at: Int, value: u32) fails Full {
+  spec had = (old self).entries(old list)
+
   require 0 <= at < @values(list).size
+
+  claim if (old self).owns(old list) and succeeds {
+    @has_grown_to(old self, old list, list, had.with_item_at(at, value))
+  }
+
+  claim if (old self).owns(old list) and fails { @has_refused(old self, old list, list, had.size) }
 
   if @span_of(list) is some(span) {
     @region.words[span.start() + at] = value
@@ -138,7 +184,13 @@ pub fn Pool.set(edit self, edit list: Handle, at: Int, value: u32) fails Full {
 
 // Removes the entry at this position and returns it, and shifts the later entries down.
 pub inline fn Pool.remove(edit self, edit list: Handle, at: Int) -> ignorable u32 {
+  spec had = (old self).entries(old list)
+
   require 0 <= at < @values(list).size
+
+  claim if (old self).owns(old list) {
+    result == had[at] and @has_shrunk_to(old self, old list, list, had.without(at))
+  }
 
   span = @span_of(list) else return list.take().word.own_values()[at]
   place = span.start() + at
@@ -150,6 +202,12 @@ pub inline fn Pool.remove(edit self, edit list: Handle, at: Int) -> ignorable u3
 
 // Removes the last entry and returns it, or returns none if the list is empty.
 pub inline fn Pool.pop(edit self, edit list: Handle) -> ignorable u32? {
+  spec had = (old self).entries(old list)
+
+  claim if (old self).owns(old list) {
+    result == had.last() and @has_shrunk_to(old self, old list, list, had[..max(had.size - 1, 0)])
+  }
+
   span = @span_of(list) else return list.take().word.own_values().first()
   value = @region.words[span.last]
   @shorten(edit list, span.block, span.length() - 1)
@@ -158,6 +216,16 @@ pub inline fn Pool.pop(edit self, edit list: Handle) -> ignorable u32? {
 
 // Keeps at most the first `size` entries.
 pub inline fn Pool.truncate(edit self, edit list: Handle, size: Size) {
+  spec had = (old self).entries(old list)
+
+  claim if (old self).owns(old list) {
+    if size < had.size {
+      @has_shrunk_to(old self, old list, list, had[..size])
+    } else {
+      identical(list, old list) and @is_unchanged(old self)
+    }
+  }
+
   if @span_of(list) is some(span) {
     if size < span.length() { @shorten(edit list, span.block, size) }
   } else if size == 0 {
@@ -167,6 +235,9 @@ pub inline fn Pool.truncate(edit self, edit list: Handle, size: Size) {
 
 // Empties the list, and frees its block for another list to use.
 pub inline fn Pool.clear(edit self, edit list: Handle) {
+  claim list.is_empty()
+  claim if (old self).owns(old list) { @has_changed_only(old self, old list, list) }
+
   if @span_of(list) is some(span) { @region.release(span.block) }
   list = Handle.empty()
 }
