@@ -244,7 +244,33 @@ pub inline fn Pool.clear(edit self, edit list: Handle) {
 
 // Leaves the first `at` entries in the list, and returns a new list with the rest.
 pub inline fn Pool.split(edit self, edit list: Handle, at: Int) -> Handle fails Full {
+  spec had = (old self).entries(old list)
+  spec nothing = Handle.empty()
+
   require 0 <= at <= @values(list).size
+
+  claim if (old self).owns(old list) and succeeds {
+    @entries(list) == had[..at]
+      and @entries(result) == had[at..]
+      and @has_changed_two(old self, old list, nothing, list, result)
+  }
+
+  claim if (old self).owns(old list) and succeeds {
+    if at == 0 {
+      identical(result, old list)
+    } else if at == had.size {
+      identical(list, old list)
+    } else {
+      @has_shrunk(old self, old list, list) and @has_grown(old self, nothing, result)
+    }
+  }
+
+  claim if (old self).owns(old list) and fails {
+    identical(list, old list)
+      and 0 < at
+      and not fits_in_handle(had[at..])
+      and @has_refused(old self, nothing, nothing, had.size - at)
+  }
 
   if at == 0 { return list.take() }
   span = @span_of(list) else return Handle.empty()
@@ -257,12 +283,44 @@ pub inline fn Pool.split(edit self, edit list: Handle, at: Int) -> Handle fails 
     ending_before(Int(block.start) + rest)
   }
 
+  spec tail = Handle { word }
+  spec copied = self
+  spec whole = list
+  prove if (old self).owns(list) {
+    @has_grown_to(old self, Handle.empty(), tail, (old self).entries(list)[at..])
+  }
+
+  proof if (old self).owns(list) { others_are_kept(old self, self, Handle.empty(), tail, list) }
   @shorten(edit list, span.block, at)
+  proof if (old self).owns(whole) { others_are_kept(copied, self, whole, list, tail) }
   Handle { word }
 }
 
 // Moves all of other's entries to the end of the list, and leaves other empty.
 pub inline fn Pool.join(edit self, edit list: Handle, edit other: Handle) fails Full {
+  spec wanted = (old self).entries(old list) + (old self).entries(old other)
+  spec is_fair = (old self).owns(old list)
+    and (old self).owns(old other)
+    and (old self).are_apart(old list, old other)
+
+  claim if is_fair and succeeds {
+    @entries(list) == wanted
+      and other.is_empty()
+      and @has_changed_two(old self, old list, old other, list, other)
+  }
+
+  claim if is_fair and succeeds {
+    if (old list).is_empty() {
+      identical(list, old other)
+    } else {
+      @has_grown(old self, old list, list)
+    }
+  }
+
+  claim if is_fair and fails {
+    identical(other, old other) and @has_refused(old self, old list, list, wanted.size)
+  }
+
   if @span_of(other) is some(source) {
     if list.is_empty() {
       list = other.take()

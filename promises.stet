@@ -7,6 +7,11 @@ pub spec fn Pool.owns(self, list: Handle) -> Bool {
   @region.is_sound() and (list.word.content() is not :stored(_) or @block_of(list) is not none)
 }
 
+// Whether two lists don't share a block.
+pub spec fn Pool.are_apart(self, list: Handle, other: Handle) -> Bool {
+  @block_of(list) is none or @block_of(list) != @block_of(other)
+}
+
 // A list's values in order, which is what `values` returns.
 pub spec fn Pool.entries(self, list: Handle) -> [u32] {
   match list.word.content() {
@@ -35,6 +40,39 @@ pub spec fn Pool.has_changed_only(self, before: Pool, was: Handle, now: Handle) 
   @owns(now) and @region.has_swapped(before.region, before.block_of(was), @block_of(now))
 }
 
+// The same, for a call that changes two lists. Afterward they don't share a block either.
+pub spec fn Pool.has_changed_two(
+  self,
+  before: Pool,
+  was: Handle,
+  other_was: Handle,
+  now: Handle,
+  other_now: Handle,
+) -> Bool {
+  @owns(now)
+    and @owns(other_now)
+    and @are_apart(now, other_now)
+    and @region.word_limit == before.region.word_limit
+    and every address: Int {
+      block = @third_at(address, now, other_now)
+      block == before.third_at(address, was, other_was)
+        and (block is none or @region.words.get(address) == before.region.words.get(address))
+    }
+}
+
+// The block in use that has this address, unless it belongs to one of these lists.
+spec fn Pool.third_at(self, address: Int, first: Handle, second: Handle) -> Block? {
+  block = @region.other_at(address, @block_of(first))
+  if block == @block_of(second) { none } else { block }
+}
+
+// Whether the list still has the values and the block that it had.
+pub spec fn Pool.has_kept(self, before: Pool, list: Handle) -> Bool {
+  @owns(list)
+    and @entries(list) == before.entries(list)
+    and @block_of(list) == before.block_of(list)
+}
+
 // Whether every list is just as it was.
 pub spec fn Pool.is_unchanged(self, before: Pool) -> Bool {
   @region.is_sound() and @region.is_like(before.region)
@@ -60,7 +98,7 @@ pub spec fn Pool.has_shrunk(self, before: Pool, was: Handle, now: Handle) -> Boo
   has_stayed = @block_of(now) == before.block_of(was)
   if length == 0 { return @block_of(now) is none }
   if before.room_of(was) < 4 * length { return has_stayed }
-  length < @room_of(now) <= 2 * length or (has_stayed and before.is_too_full_for(length))
+  length < @room_of(now) <= 2 * length or (has_stayed and @is_too_full_for(length))
 }
 
 spec fn fits_in_handle(values: [u32]) -> Bool {
@@ -89,4 +127,28 @@ pub spec fn Pool.has_refused(self, before: Pool, was: Handle, now: Handle, lengt
     and @is_unchanged(before)
     and length > before.room_of(was)
     and before.is_too_full_for(length)
+}
+
+// A call that changes one list leaves each of the others with its values and its block.
+pub proof fn others_are_kept(before: Pool, after: Pool, was: Handle, now: Handle, other: Handle) {
+  require after.has_changed_only(before, was, now), before.owns(other), before.are_apart(other, was)
+
+  claim after.has_kept(before, other) and after.are_apart(other, now)
+}
+
+// So does a call that changes two.
+pub proof fn thirds_are_kept(
+  before: Pool,
+  after: Pool,
+  was: Handle,
+  other_was: Handle,
+  now: Handle,
+  other_now: Handle,
+  third: Handle,
+) {
+  require after.has_changed_two(before, was, other_was, now, other_now), before.owns(third)
+  require before.are_apart(third, was), before.are_apart(third, other_was)
+
+  claim after.has_kept(before, third)
+  claim after.are_apart(third, now) and after.are_apart(third, other_now)
 }

@@ -83,7 +83,7 @@ pub type Region {
 
   // Where a sweep counts each page's free blocks. At other times they're all 0.
   tallies: List<u16> = [],
-  word_limit: Size,
+  pub readonly word_limit: Size,
   loans: ProofOnly<Loans> = proof_only(Loans.new()),
 } where words.size <= max_words
   claim @word_limit <= max_words
