@@ -1,33 +1,40 @@
 // Laws about several calls. This file is only here for its proofs, and users can't import it.
-import ./size_class { Length, SizeClass }
+import ./listpool { Full, Handle, Pool }
 
-// Appends and removes one entry by turns, starting with either, and counts the changes of class.
+// One turn adds or removes an entry at this position, or at the end if there's none.
+pub data Turn { at: Int?, value: u32 }
+
+// Adds and removes one entry by turns, starting with either, and counts the calls after which the
+// entries that stay are somewhere else. If the pool refuses to add one, the next turn tries again.
 pub fn moves_when_alternating(
-  start: SizeClass,
-  shorter: Length,
-  is_long: Bool,
-  turns: Size,
-) -> Int {
-  require shorter < 1 << size_class.max_class
-  require shorter + Int(is_long) <= size_class.capacity(start)
+  edit pool: Pool,
+  edit list: Handle,
+  removes_first: Bool,
+  turns: [Turn],
+) -> ProofOnly<Int> {
+  proved require pool.owns(list) and not (removes_first and list.is_empty())
 
   claim result <= 1
 
-  var class = start, has_extra = is_long, moves = 0
-  for _ in 0..turns {
-    invariant shorter + Int(has_extra) <= size_class.capacity(class)
-    invariant moves == 0 or (moves == 1 and shorter < size_class.capacity(class) < 4 * shorter)
+  spec shorter = pool.entries(list).size - Int(removes_first)
+  spec var moves = 0
+  var has_extra = removes_first
+  for turn in turns {
+    invariant pool.owns(list) and pool.entries(list).size == shorter + Int(has_extra)
+    invariant moves == 0 or (moves == 1 and shorter < pool.room_of(list) < 4 * shorter)
 
-    next = if has_extra {
-      size_class.after_removal(class, shorter)
+    spec block = pool.block_of(list)
+    if has_extra {
+      if turn.at is some(at) { pool.remove(edit list, at) } else { pool.pop(edit list) }
+    } else if turn.at is some(at) {
+      pool.insert(edit list, at, turn.value) catch Full(_) { continue }
     } else {
-      size_class.after_growth(class, shorter + 1)
+      pool.append(edit list, turn.value) catch Full(_) { continue }
     }
 
-    if next != class { moves += 1 }
-    class = next
+    spec moves += Int(shorter > 0 and pool.block_of(list) != block)
     has_extra = not has_extra
   }
 
-  moves
+  proof_only(moves)
 }
