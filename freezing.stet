@@ -11,11 +11,138 @@ const prefetch_distance = 24
 // A list of up to this many entries is copied in one step.
 const row_words = 8
 
+// Returns where each batch's entries will start, and then where the last one's will end.
+fn Pool.measure_batches(self, edit lists: [Handle], bounds: [Int]) -> List<Int> {
+  spec is_fair = @owns_all(old lists)
+
+  proved require are_bounds(bounds, lists.size)
+
+  claim result.size == bounds.size
+  claim if is_fair {
+    @are_taken_in(lists, old lists) and are_starts(result, @region.loans, lists)
+  }
+
+  sizes = parallel.map_parts(edit lists, bounds, (_, edit batch) => @take_in_singles(edit batch))
+  prove if is_fair { @are_taken_in(lists, old lists) }
+  prove if is_fair {
+    every k, size in sizes {
+      size == total_size(@region.loans, lists[bounds[k]..bounds[k + 1]])
+    }
+  }
+
+  var starts: List<Int> = [0]
+  for k, size in sizes {
+    invariant starts.size == k + 1
+    invariant if is_fair {
+      every j, start in starts { start == total_size(@region.loans, lists[..bounds[j]]) }
+    }
+
+    proof total_splits(@region.loans, lists, bounds[k], bounds[k + 1])
+    starts.push(starts[k] + size)
+  }
+
+  starts
+}
+
+// Returns the entries that are in blocks, end to end.
+fn Pool.pack_batches(self, lists: [Handle], starts: [Int]) -> List<u32> {
+  spec is_fair = @owns_all(lists) and are_starts(starts, @region.loans, lists)
+
+  claim if is_fair { result == @end_to_end(lists) }
+
+  var words = List.filled(starts[starts.size - 1], u32(0))
+  parallel.parts(edit words, starts, (k, edit part) => {
+    invariant if is_fair and k < starts.size {
+      words[..starts[k]] == @end_to_end(lists[..batch_start(k, lists.size)])
+    }
+
+    proof if is_fair {
+      packing_splits(self, lists, batch_start(k, lists.size), batch_start(k + 1, lists.size))
+    }
+
+    @gather(lists.chunk_up_to(k, batch_size), edit part)
+  })
+
+  words
+}
+
+// Returns the lists' new handles, and each batch's long lists.
+fn Pool.make_handles(
+  self,
+  lists: [Handle],
+  bounds: [Int],
+  starts: [Int],
+  packed: PackedRegion,
+) -> (List<FrozenHandle>, List<List<(u32, u32)>>) {
+  spec loans = @region.loans
+  spec is_fair = (every list in lists { @can_locate(list) })
+    and are_starts(starts, loans, lists)
+    and total_size(loans, lists) <= packed.words.size
+
+  proved require are_bounds(bounds, lists.size)
+
+  claim result.0.size == lists.size and result.1.size == bounds.size - 1
+  claim if is_fair {
+    are_batches_replaced(loans, lists, starts, result.0, result.1, packed)
+  }
+
+  // This word is all zeros, so the memory isn't touched until it's filled in.
+  var handles = List.filled(lists.size, FrozenHandle { word: Word.of(:single(0)) })
+  long_lists = parallel.map_parts(edit handles, bounds, (k, edit batch) => {
+    proof total_splits(loans, lists, bounds[k], bounds[k + 1])
+    @fill_handles(lists.chunk_up_to(k, batch_size), packed, starts[k], edit batch)
+  })
+
+  (handles, long_lists)
+}
+
+fn mark_batches(edit packed: PackedRegion, batches: [List<(u32, u32)>], _starts: [Int]) {
+  spec is_fair = (old packed).is_unmarked_from(0)
+    and _starts.size == batches.size + 1
+    and (every start in _starts { 0 <= start <= (old packed).words.size })
+    and every k, spans in batches { are_in_order(spans, _starts[k], _starts[k + 1]) }
+
+  claim packed.has_same_places(old packed)
+  claim if is_fair {
+    every spans in batches { are_marked(spans, packed, packed.words.size) }
+  }
+
+  for k, batch in batches {
+    invariant packed.has_same_places(old packed)
+    invariant if is_fair {
+      packed.is_unmarked_from(_starts[k])
+        and every j in 0..k { are_marked(batches[j], packed, _starts[k]) }
+    }
+
+    spec var end = _starts.get(k) else 0
+    for done, (start, length) in batch {
+      invariant packed.has_same_places(old packed)
+      invariant if is_fair {
+        end == (if done == 0 { _starts[k] } else { batch[done - 1].0 + batch[done - 1].1 })
+          and _starts[k] <= end <= _starts[k + 1]
+      }
+
+      invariant if is_fair {
+        packed.is_unmarked_from(end) and are_marked(batch[..done], packed, end)
+      }
+
+      invariant if is_fair {
+        every j in 0..k { are_marked(batches[j], packed, _starts[k]) }
+      }
+
+      packed.mark(start, length)
+      spec end = start + length
+    }
+  }
+}
+
 // The address of the list's last entry, or 0 if it has no block.
 fn Handle.last_or_zero(self) -> u32 { @word.possible_address() & all_ones_if(@word.is_stored()) }
 
 // Returns 0 if the list has no block. It doesn't read the region's words.
 inline fn Pool.length_in_block(self, list: Handle) -> Int {
+  claim if @can_locate(list) { result == packed_size(@region.loans, list) }
+
   last = list.last_or_zero()
   if @region.short_mask_at(last) is some(mask) and mask != region.large_mask {
     (Int(last & mask) + 1) & all_ones_if(list.word.is_stored())
@@ -27,14 +154,29 @@ inline fn Pool.length_in_block(self, list: Handle) -> Int {
 // Moves each single small value from its block to its handle, and counts the entries left in
 // blocks.
 fn Pool.take_in_singles(self, edit lists: [Handle]) -> Int {
+  spec is_fair = @owns_all(old lists)
+
+  claim if is_fair {
+    @are_taken_in(lists, old lists) and result == total_size(@region.loans, lists)
+  }
+
   if @region.words.is_empty() { return lists.sum(list => @length_in_block(list)) }
 
   var total = 0
-  for edit list in lists {
+  for done, edit list in lists {
+    invariant identical(lists[done..], (old lists)[done..])
+    invariant if is_fair { @are_taken_in(lists[..done], (old lists)[..done]) }
+    invariant if is_fair { total == total_size(@region.loans, lists[..done]) }
+
+    spec before = lists
     length = @length_in_block(list)
     value = @region.words[list.last_or_zero() & all_ones_if(length == 1)]
     list.word = list.word.holding_if(length == 1, value)
     total += length & all_ones_if(list.word.is_stored())
+    prove identical(lists[..done + 1], before[..done] + [list])
+    prove if is_fair {
+      length & all_ones_if(list.word.is_stored()) == packed_size(@region.loans, list)
+    }
   }
 
   total
@@ -42,9 +184,18 @@ fn Pool.take_in_singles(self, edit lists: [Handle]) -> Int {
 
 // Copies the entries that are in blocks end to end.
 fn Pool.gather(self, lists: [Handle], edit packed: [u32]) {
+  spec is_fair = @owns_all(lists) and (old packed).size == total_size(@region.loans, lists)
+
+  claim if is_fair { packed == @end_to_end(lists) }
+
   words = @region.words[..]
   var at = 0
   for i, list in lists {
+    invariant 0 <= at <= packed.size
+    invariant if is_fair {
+      at == total_size(@region.loans, lists[..i]) and packed[..at] == @end_to_end(lists[..i])
+    }
+
     if lists.get(i + prefetch_distance) is some(later) { words.prefetch(later.last_or_zero()) }
 
     length = @length_in_block(list)
@@ -69,8 +220,37 @@ fn Pool.fill_handles(
   first: Int,
   edit handles: [FrozenHandle],
 ) -> List<(u32, u32)> {
+  spec loans = @region.loans
+  spec is_fair = (every list in lists { @can_locate(list) })
+    and 0 <= first
+    and first + total_size(loans, lists) <= packed.words.size
+
+  claim if is_fair {
+    are_in_order(result, first, first + total_size(loans, lists))
+  }
+
+  claim if is_fair { are_replaced(loans, lists, handles, first, packed, result) }
+
   var start = first, long_lists = List<(u32, u32)>()
   for i, list in lists {
+    invariant if is_fair {
+      start == first + total_size(loans, lists[..i]) and are_in_order(long_lists, first, start)
+    }
+
+    invariant if is_fair {
+      every j in 0..i {
+        is_replaced(
+          lists[j],
+          handles.get(j),
+          first + total_size(loans, lists[..j]),
+          packed_size(loans, lists[j]),
+          packed,
+          long_lists,
+        )
+      }
+    }
+
+    proof total_splits(loans, lists, i, i + 1)
     length = @length_in_block(list)
     if packed.is_long(length) { long_lists.push((u32(start), u32(length))) }
     stored = Word.of(:stored(packed.place_of(start, length)))

@@ -7,12 +7,12 @@
 
 pub module
 
-part freezing, promises
+part freezing, promises, proofs/freezing
 
 import parallel
 import ./handle_word { Word, all_ones_if }
 import ./packed_region { PackedRegion }
-import ./region { Block, Region }
+import ./region { Block, Loans, Region }
 import ./size_class { Length }
 
 // The most that a handle can address, which is 4 KiB short of 8 GiB.
@@ -340,37 +340,46 @@ pub inline fn Pool.join(edit self, edit list: Handle, edit other: Handle) fails 
 // Ends the pool, and packs these lists end to end in a read-only one. It returns their new handles
 // in the same order. Pass every list that you still need, since the others go with the old pool.
 pub fn Pool.freeze(take self, take lists: List<Handle>) -> (FrozenPool, List<FrozenHandle>) {
+  spec pool = old self
+  spec is_fair = pool.owns_all(old lists)
+
+  claim result.1.size == (old lists).size
+  claim if is_fair {
+    every i, list in old lists { result.0.holds(result.1[i], pool.entries(list)) }
+  }
+
+  claim if is_fair {
+    result.0.region.words == (old lists).flat_map(list => unless_small(pool.entries(list)))
+  }
+
   // Each pass shares batches of lists among the cores.
   bounds = List.filled_by(lists.size.ceil_div(batch_size) + 1, k => min(k * batch_size, lists.size))
-  sizes = parallel.map_parts(edit lists, bounds, (_, edit batch) => @take_in_singles(edit batch))
-  var starts: List<Int> = [0]
-  for k, size in sizes { starts.push(starts[k] + size) }
-
-  var words = List.filled(starts[sizes.size], u32(0))
-  parallel.parts(edit words, starts, (k, edit part) => {
-    @gather(lists.chunk_up_to(k, batch_size), edit part)
-  })
+  starts = @measure_batches(edit lists, bounds)
+  words = @pack_batches(lists, starts)
+  proof if is_fair { packing_is_tight(pool, lists, old lists) }
 
   // The blocks' sizes are all that's needed now, so the new handles can have this memory.
   @region.words = []
 
   var packed = PackedRegion.new(words)
-
-  // This word is all zeros, so the memory isn't touched until it's filled in.
-  var handles = List.filled(lists.size, FrozenHandle { word: Word.of(:single(0)) })
-  long_lists = parallel.map_parts(edit handles, bounds, (k, edit batch) => {
-    @fill_handles(lists.chunk_up_to(k, batch_size), packed, starts[k], edit batch)
-  })
-
-  for batch in long_lists {
-    for (start, length) in batch { packed.mark(start, length) }
+  proof if is_fair { starts_are_inside(pool, lists, starts) }
+  (handles, long_lists) = @make_handles(lists, bounds, starts, packed)
+  spec unmarked = packed
+  mark_batches(edit packed, long_lists, starts)
+  frozen = FrozenPool { region: packed }
+  proof if is_fair {
+    handles_are_right(pool, lists, starts, handles, long_lists, unmarked, frozen)
   }
 
-  (FrozenPool { region: packed }, handles)
+  (frozen, handles)
 }
 
 // Lends a list's entries in order, without copying them.
 pub inline fn FrozenPool.values(self, list: FrozenHandle) -> [u32] {
+  claim every values: List<u32> {
+    if @holds(list, values) { result == values }
+  }
+
   place = list.word.address() else return list.word.own_values()
   @region.list_at(place)
 }
@@ -392,9 +401,11 @@ fn ending_before(end: Int) -> Word { Word.of(:stored(end - 1)) }
 
 // Returns none if the list has no block.
 inline fn Pool.span_of(self, list: Handle) -> Span? {
-  claim if @owns(list) {
+  claim if @can_locate(list) {
     if result is some(span) {
-      span.block == @block_of(list) and list.word.content() is :stored(last) and span.last == last
+      list.word.content() is :stored(last)
+        and span.last == last
+        and span.block == @region.lent_at(last)
     } else {
       list.word.content() is not :stored(_)
     }

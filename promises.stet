@@ -7,6 +7,16 @@ pub spec fn Pool.owns(self, list: Handle) -> Bool {
   @region.is_sound() and (list.word.content() is not :stored(_) or @block_of(list) is not none)
 }
 
+// What's left of that once a freeze has dropped the region's words.
+spec fn Pool.can_locate(self, list: Handle) -> Bool {
+  @region.has_sound_tables()
+    and if list.word.content() is :stored(last) {
+      @region.lent_at(last) is some(block) and block.has(last)
+    } else {
+      true
+    }
+}
+
 // Whether two lists don't share a block.
 pub spec fn Pool.are_apart(self, list: Handle, other: Handle) -> Bool {
   @block_of(list) is none or @block_of(list) != @block_of(other)
@@ -129,6 +139,26 @@ pub spec fn Pool.has_refused(self, before: Pool, was: Handle, now: Handle, lengt
     and before.is_too_full_for(length)
 }
 
+// Whether a frozen handle leads to these values, which is what `values` then returns.
+pub spec fn FrozenPool.holds(self, list: FrozenHandle, values: [u32]) -> Bool {
+  match list.word.content() {
+    :empty => values.is_empty()
+    :single(value) => values == [value]
+    :stored(place) => {
+      start = @region.start_in(place)
+      0 < values.size <= @region.words.size - start
+        and @region.is_place_of(place, start, values.size)
+        and @region.finds_end(start, values.size)
+        and @region.words[start..start + values.size] == values
+    }
+  }
+}
+
+// What a frozen region has of a list with these values.
+spec fn unless_small(values: [u32]) -> [u32] {
+  if fits_in_handle(values) { [] } else { values }
+}
+
 // A call that changes one list leaves each of the others with its values and its block.
 pub proof fn others_are_kept(before: Pool, after: Pool, was: Handle, now: Handle, other: Handle) {
   require after.has_changed_only(before, was, now), before.owns(other), before.are_apart(other, was)
@@ -151,4 +181,15 @@ pub proof fn thirds_are_kept(
 
   claim after.has_kept(before, third)
   claim after.are_apart(third, now) and after.are_apart(third, other_now)
+
+  if before.block_of(third) is some(block) {
+    prove every address in Int(block.start)..block.end() {
+      before.third_at(address, was, other_was) == block
+        and after.third_at(address, now, other_now) == block
+        and after.region.words.get(address) == before.region.words.get(address)
+    }
+
+    prove after.third_at(block.end() - 1, now, other_now) == block
+    prove after.region.has_lent(block)
+  }
 }

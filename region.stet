@@ -84,7 +84,7 @@ pub type Region {
   // Where a sweep counts each page's free blocks. At other times they're all 0.
   tallies: List<u16> = [],
   pub readonly word_limit: Size,
-  loans: ProofOnly<Loans> = proof_only(Loans.new()),
+  pub readonly loans: ProofOnly<Loans> = proof_only(Loans.new()),
 } where words.size <= max_words
   claim @word_limit <= max_words
   // Every page has a valid class, as every Block does, and the two tables agree on it.
@@ -111,12 +111,12 @@ pub fn Region.used_words(self) -> Size {
 // region. No block starts at an address that has any of those bits.
 pub inline fn Region.short_mask_at(self, address: u32) -> u32? {
   claim if result is some(mask) { is_mask(mask) }
-  claim if @is_sound() { (result is none) == (address >= @words.size) }
-  claim if @is_sound() and @lent_at(address) is some(block) {
+  claim (result is none) == (address >= @mapped_words())
+  claim if @has_sound_tables() and @lent_at(address) is some(block) {
     result is some(mask) and block.is_found_by(address, mask)
   }
 
-  proof if @is_sound() and @lent_at(address) is some(block) {
+  proof if @has_sound_tables() and @lent_at(address) is some(block) {
     short_mask_fits(self, address)
     offset_is_masked(block, u32(block.short_mask()), address)
   }
@@ -126,12 +126,12 @@ pub inline fn Region.short_mask_at(self, address: u32) -> u32? {
 
 // Returns none if the address is outside the region.
 pub inline fn Region.block_at(self, address: u32) -> Block? {
-  claim (result is none) == (address / page_words >= @runs.size)
+  claim (result is none) == (address >= @mapped_words())
   claim if are_whole(@runs) and result is some(block) {
     block.has(address) and is_block(@runs, block.start, block.mask)
   }
 
-  claim if @is_sound() and @lent_at(address) is some(block) { result == block } by {
+  claim if @has_sound_tables() and @lent_at(address) is some(block) { result == block } by {
     short_mask_fits(self, address)
     if @lent_at(address) is some(lent) and result is some(found) {
       blocks_are_apart(@runs, lent, found)
@@ -366,6 +366,7 @@ fn Region.take_spare_page(edit self) -> u32? {
     }
   }
 
+  proof if (old self).is_sound() { last_spare_is_unlisted(self) }
   @spare_pages.pop()
 }
 

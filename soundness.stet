@@ -56,8 +56,13 @@ pub spec fn Region.has_lent(self, block: Block) -> Bool {
 
 // Whether the page tables describe the blocks that are in use, and no block is both free and in
 // use, or free twice. Only releasing a block that isn't in use can make this false.
-pub spec fn Region.is_sound(self) -> Bool {
-  @words.size == @runs.size * page_words
+pub spec fn Region.is_sound(self) -> Bool { @words.size == @mapped_words() and @has_sound_tables() }
+
+pub spec fn Region.mapped_words(self) -> Int { @runs.size * page_words }
+
+// The part of that which doesn't need the words, since a freeze goes on without them.
+pub spec fn Region.has_sound_tables(self) -> Bool {
+  @mapped_words() <= max_words
     and are_whole(@runs)
     and are_lent(@loans, @runs)
     and are_spare(@spare_pages, @runs, @loans)

@@ -333,7 +333,7 @@ proof fn sweeping_is_sound(before: Region, after: Region, class: SizeClass) {
 
 // Every block starts and ends at a multiple of its short mask plus one.
 proof fn short_mask_fits(region: Region, address: u32) {
-  require region.is_sound()
+  require region.has_sound_tables()
 
   claim if region.lent_at(address) is some(block) {
     address / page_words < region.runs.size
@@ -355,4 +355,32 @@ proof fn offset_is_masked(block: Block, mask: u32, address: u32) {
   require mask == min(block.mask, large_mask), block.start & mask == 0, block.has(address)
 
   claim block.is_found_by(address, mask)
+}
+
+proof fn last_spare_is_unlisted(region: Region) {
+  spec spare = region.spare_pages
+
+  require region.is_sound()
+
+  claim if spare.last() is some(start) {
+    is_idle(start, region.runs, region.loans)
+      and is_unlisted(
+        region.free,
+        spare[..spare.size - 1],
+        start / page_words,
+        start / page_words + 1,
+      )
+      and are_spare(spare[..spare.size - 1], region.runs, region.loans)
+      and are_all_free(region.free, region.runs, region.loans, spare[..spare.size - 1])
+  }
+
+  if spare.is_empty() { return }
+
+  page = spare[spare.size - 1] / page_words
+  prove every class in 0..size_class.max_class + 1 {
+    avoids(region.free[class], page, page + 1)
+      and are_free(region.free[class], class, region.runs, region.loans, spare[..spare.size - 1])
+  } by {
+    prove are_free(region.free[class], class, region.runs, region.loans, spare)
+  }
 }
