@@ -1,5 +1,5 @@
 // Laws about several calls. This file is only here for its proofs, and users can't import it.
-import ./listpool { Full, Handle, Pool }
+import ./listpool { ByteLimit, Full, Handle, Pool }
 
 // One turn adds or removes an entry at this position, or at the end if there's none.
 pub data Turn { at: Int?, value: u32 }
@@ -37,4 +37,153 @@ pub fn moves_when_alternating(
   }
 
   proof_only(moves)
+}
+
+pub type Change =
+  | append(u32)
+  | extend(List<u32>)
+  | insert(Size, u32)
+  | set(Size, u32)
+  | remove(Size)
+  | pop
+  | truncate(Size)
+  | clear
+
+// Lists are numbered in the order that they're made.
+pub type Call = list_of(List<u32>) | change(Size, Change) | split(Size, Size) | join(Size, Size)
+
+// Makes any calls on a new pool, and then freezes it. All along, each list reads as a plain list
+// does that was given the calls that weren't refused. So a program that only uses a pool's own
+// handles always meets the conditions in the pool's claims.
+pub fn agrees_with_plain_lists(max_bytes: ByteLimit, calls: [Call]) -> ProofOnly<Bool> {
+  claim result
+
+  var pool = Pool.new(max_bytes), lists = List<Handle>()
+  spec var plain: List<List<u32>> = []
+  for call in calls {
+    invariant are_tracked(pool, lists, plain)
+    invariant every i, list in lists { pool.values(list) == plain[i] }
+
+    make_call(edit pool, edit lists, call, proof_only(plain)) catch Full(_) { continue }
+    spec plain = after_call(plain, call)
+  }
+
+  (frozen, handles) = pool.freeze(lists)
+  proof_only(
+    handles.size == plain.size and every i, list in handles { frozen.values(list) == plain[i] },
+  )
+}
+
+// A call that names a missing list or position panics, so it doesn't matter what these give for it.
+spec fn after_call(plain: [List<u32>], call: Call) -> List<List<u32>> {
+  match call {
+    :list_of(values) => plain + [values]
+    :change(i, change) if i < plain.size => plain.with_item_at(i, after_change(plain[i], change))
+    :split(i, at) if i < plain.size and at <= plain[i].size => {
+      plain.with_item_at(i, plain[i][..at]) + [plain[i][at..]]
+    }
+    :join(i, j) if i < plain.size and j < plain.size => {
+      plain.with_item_at(i, plain[i] + plain[j]).with_item_at(j, [])
+    }
+    else => plain
+  }
+}
+
+spec fn after_change(values: [u32], change: Change) -> List<u32> {
+  match change {
+    :append(value) => values + [value]
+    :extend(more) => values + more
+    :insert(at, value) if at <= values.size => values[..at] + [value] + values[at..]
+    :set(at, value) if at < values.size => values.with_item_at(at, value)
+    :remove(at) if at < values.size => values.without(at)
+    :pop if values.size > 0 => values[..values.size - 1]
+    :truncate(size) if size < values.size => values[..size]
+    :clear => []
+    else => values
+  }
+}
+
+// Whether the pool has these lists, with these values, and no two of them share a block.
+spec fn are_tracked(pool: Pool, lists: [Handle], plain: [List<u32>]) -> Bool {
+  pool.owns(Handle.empty())
+    and lists.size == plain.size
+    and (every i, list in lists { pool.owns(list) and pool.entries(list) == plain[i] })
+    and every i, list in lists {
+      every j, other in lists { i == j or pool.are_apart(list, other) }
+    }
+}
+
+fn make_call(
+  edit pool: Pool,
+  edit lists: List<Handle>,
+  call: Call,
+  plain: ProofOnly<List<List<u32>>>,
+) fails Full {
+  proved require are_tracked(pool, lists, plain)
+
+  claim are_tracked(pool, lists, if succeeds { after_call(plain, call) } else { plain })
+
+  spec before = pool
+  spec were = lists
+  match call {
+    :list_of(values) => {
+      lists.push(pool.list_of(values))
+      prove every list in were {
+        pool.has_kept(before, list) and pool.are_apart(list, lists[were.size])
+      } by {
+        listpool.others_are_kept(before, pool, Handle.empty(), lists[were.size], list)
+      }
+    }
+    :change(i, change) => {
+      make_change(edit pool, edit lists[i], change)
+      prove every k, list in were {
+        k == i or (pool.has_kept(before, list) and pool.are_apart(list, lists[i]))
+      } by {
+        listpool.others_are_kept(before, pool, were[i], lists[i], list)
+      }
+    }
+    :split(i, at) => {
+      tail = pool.split(edit lists[i], at)
+      prove every k, list in were {
+        k == i
+          or (pool.has_kept(before, list)
+            and pool.are_apart(list, lists[i])
+            and pool.are_apart(list, tail))
+      } by {
+        listpool.thirds_are_kept(before, pool, were[i], Handle.empty(), lists[i], tail, list)
+      }
+
+      lists.push(tail)
+    }
+    :join(i, j) => {
+      lists.edit_two(i, j, (edit list, edit other) => pool.join(edit list, edit other))
+      prove every k, list in were {
+        k == i or k == j or (pool.has_kept(before, list) and pool.are_apart(list, lists[i]))
+      } by {
+        listpool.thirds_are_kept(before, pool, were[i], were[j], lists[i], lists[j], list)
+      }
+    }
+  }
+}
+
+fn make_change(edit pool: Pool, edit list: Handle, change: Change) fails Full {
+  proved require pool.owns(list)
+
+  claim if succeeds {
+    pool.entries(list) == after_change((old pool).entries(old list), change)
+      and pool.has_changed_only(old pool, old list, list)
+  } else {
+    identical(list, old list) and pool.is_unchanged(old pool)
+  }
+
+  match change {
+    :append(value) => pool.append(edit list, value)
+    :extend(values) => pool.extend(edit list, values)
+    :insert(at, value) => pool.insert(edit list, at, value)
+    :set(at, value) => pool.set(edit list, at, value)
+    :remove(at) => _ = pool.remove(edit list, at)
+    :pop => _ = pool.pop(edit list)
+    :truncate(size) => pool.truncate(edit list, size)
+    :clear => pool.clear(edit list)
+  }
 }
