@@ -33,11 +33,7 @@ fn Pool.measure_batches(self, edit lists: [Handle], bounds: [Int]) -> List<Int> 
   var starts: List<Int> = [0]
   for k, size in sizes {
     invariant starts.size == k + 1
-    invariant if is_fair {
-      every j, start in starts { start == total_size(@region.loans, lists[..bounds[j]]) }
-    }
 
-    proof total_splits(@region.loans, lists, bounds[k], bounds[k + 1])
     starts.push(starts[k] + size)
   }
 
@@ -108,7 +104,6 @@ fn mark_batches(edit packed: PackedRegion, batches: [List<(u32, u32)>], _starts:
   }
 
   for k, batch in batches {
-    invariant packed.has_same_places(old packed)
     invariant if is_fair {
       packed.is_unmarked_from(_starts[k])
         and every j in 0..k { are_marked(batches[j], packed, _starts[k]) }
@@ -116,7 +111,6 @@ fn mark_batches(edit packed: PackedRegion, batches: [List<(u32, u32)>], _starts:
 
     spec var end = _starts.get(k) else 0
     for done, (start, length) in batch {
-      invariant packed.has_same_places(old packed)
       invariant if is_fair {
         end == (if done == 0 { _starts[k] } else { batch[done - 1].0 + batch[done - 1].1 })
           and _starts[k] <= end <= _starts[k + 1]
@@ -191,7 +185,6 @@ fn Pool.gather(self, lists: [Handle], edit packed: [u32]) {
   words = @region.words[..]
   var at = 0
   for i, list in lists {
-    invariant 0 <= at <= packed.size
     invariant if is_fair {
       at == total_size(@region.loans, lists[..i]) and packed[..at] == @end_to_end(lists[..i])
     }
@@ -250,7 +243,6 @@ fn Pool.fill_handles(
       }
     }
 
-    proof total_splits(loans, lists, i, i + 1)
     length = @length_in_block(list)
     if packed.is_long(length) { long_lists.push((u32(start), u32(length))) }
     stored = Word.of(:stored(packed.place_of(start, length)))

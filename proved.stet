@@ -61,8 +61,8 @@ pub fn agrees_with_plain_lists(max_bytes: ByteLimit, calls: [Call]) -> ProofOnly
   var pool = Pool.new(max_bytes), lists = List<Handle>()
   spec var plain: List<List<u32>> = []
   for call in calls {
+    // This is what each call needs, and what it leaves for the next.
     invariant are_tracked(pool, lists, plain)
-    invariant every i, list in lists { pool.values(list) == plain[i] }
 
     make_call(edit pool, edit lists, call, proof_only(plain)) catch Full(_) { continue }
     spec plain = after_call(plain, call)

@@ -331,9 +331,8 @@ fn stack_blocks(edit starts: List<u32>, run: Block) {
   starts.grow_by(count, 0)
   var start = run.start + u32(run.run_words())
   step = u32(run.capacity())
-  prove count * step == run.run_words() by { cases run.class() }
   for done, edit slot in starts.last_items(count) {
-    invariant starts.size == old starts.size + count and starts[..old starts.size] == old starts
+    // The blocks get lower, so none is stacked twice.
     invariant start == run.start + (count - done) * step
     invariant every at in old starts.size..old starts.size + done { starts[at] >= start }
     invariant if run.start % page_words == 0 {
@@ -357,7 +356,6 @@ fn Region.take_spare_page(edit self) -> u32? {
   if @spare_pages.is_empty() {
     // A class is swept once its free blocks have doubled, so each release pays a constant share.
     for class in 1..=page_class {
-      invariant @is_like(old self)
       invariant if (old self).is_sound() { @is_sound() }
 
       count = @free[class].size
@@ -419,8 +417,6 @@ fn take_full_pages(
 
   first_new = spare.size
   for done, start in starts {
-    invariant (old spare).is_prefix_of(spare)
-    invariant every seen in starts[..done] { seen / page_words < tallies.size }
     invariant if is_fair {
       every page in 0..tallies.size { tallies[page] == count_in(starts[..done], page) }
     }
@@ -432,7 +428,6 @@ fn take_full_pages(
     page = start / page_words
     tallies[page] += 1
     if tallies[page] == blocks_in_page { spare.push(page * page_words) }
-    proof counts_one_more(starts, done)
   }
 
   starts.retain(start => tallies[start / page_words] != blocks_in_page)

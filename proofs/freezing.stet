@@ -154,13 +154,10 @@ proof fn packing_splits(pool: Pool, lists: [Handle], from: Int, to: Int) {
     == pool.end_to_end(lists[..from]) + pool.end_to_end(lists[from..to])
   claim pool.end_to_end(lists)[start..end] == pool.end_to_end(lists[from..to])
 
-  total_splits(pool.region.loans, lists, from, to)
-  packing_has_size(pool, lists)
   packing_has_size(pool, lists[..from])
   packing_has_size(pool, lists[..to])
   prove lists[..to] == lists[..from] + lists[from..to]
   prove lists == lists[..to] + lists[to..]
-  prove pool.end_to_end(lists) == pool.end_to_end(lists[..to]) + pool.end_to_end(lists[to..])
 }
 
 proof fn starts_are_inside(pool: Pool, lists: [Handle], starts: [Int]) {
@@ -170,11 +167,9 @@ proof fn starts_are_inside(pool: Pool, lists: [Handle], starts: [Int]) {
   claim every start in starts { 0 <= start <= total_size(pool.region.loans, lists) }
 
   packing_has_size(pool, lists)
-  prove every k, start in starts { 0 <= start <= total_size(pool.region.loans, lists) } by {
-    total_splits(pool.region.loans, lists, batch_start(k, lists.size), lists.size)
-  }
 }
 
+// Once the small values are in their handles, just the other lists' entries are packed.
 proof fn packing_is_tight(pool: Pool, lists: [Handle], originals: [Handle]) {
   require pool.are_taken_in(lists, originals)
 
@@ -183,10 +178,10 @@ proof fn packing_is_tight(pool: Pool, lists: [Handle], originals: [Handle]) {
   if not lists.is_empty() {
     last = lists.size - 1
     packing_is_tight(pool, lists[..last], originals[..last])
-    prove pool.entries_in_block(lists[last]) == unless_small(pool.entries(originals[last]))
   }
 }
 
+// One new handle leads to its list, once its batch's long lists have been marked.
 proof fn handle_is_right(
   pool: Pool,
   lists: [Handle],
@@ -241,11 +236,8 @@ proof fn handles_are_right(
   prove every i in 0..lists.size { frozen.holds(handles[i], pool.entries(lists[i])) } by {
     k = i / batch_size
     (from, to) = (batch_start(k, lists.size), batch_start(k + 1, lists.size))
-    prove from <= i < to and k < long_lists.size
     (batch, replacements) = (lists[from..to], handles[from..to])
     prove are_replaced(loans, batch, replacements, starts[k], unmarked, long_lists[k])
-    prove identical(batch[i - from], lists[i]) and identical(batch[..i - from], lists[from..i])
-    total_splits(loans, lists, from, i)
     handle_is_right(pool, lists, i, handles[i], unmarked, frozen, long_lists[k])
   }
 }

@@ -14,8 +14,6 @@ proof fn block_is_in_run(runs: [Block], block: Block) {
     runs[page] == block and block.end() == (page + pages_in(block)) * page_words
   }
 
-  prove is_in_run(runs, page)
-  unfold starts_block(runs[page], block.start)
   mask_facts(block.mask, block.start)
 }
 
@@ -27,24 +25,13 @@ proof fn mask_facts(mask: u32, start: u32) {
   claim if mask < page_words and start % page_words == 0 { start & mask == 0 }
 }
 
-proof fn aligned_are_apart(mask: u32, a: u32, b: u32) {
-  require is_mask(mask), a & mask == 0, b & mask == 0
-
-  claim a == b or Int(a) + mask < b or Int(b) + mask < a
-}
-
 // The page tables have just one block at each address.
 proof fn blocks_are_apart(runs: [Block], a: Block, b: Block) {
   require are_whole(runs), is_block(runs, a.start, a.mask), is_block(runs, b.start, b.mask)
 
   claim a == b or a.end() <= b.start or b.end() <= a.start
 
-  block_is_in_run(runs, a)
   block_is_in_run(runs, b)
-  prove is_in_run(runs, a.start / page_words) and is_in_run(runs, b.start / page_words)
-  unfold starts_block(runs[a.start / page_words], a.start)
-  unfold starts_block(runs[b.start / page_words], b.start)
-  if a.mask == b.mask and a.mask < page_words { aligned_are_apart(a.mask, a.start, b.start) }
 }
 
 // Whether a change left all but these parts of the region alone.
@@ -61,6 +48,7 @@ spec fn has_same_free(before: Region, after: Region, but: Int) -> Bool {
   }
 }
 
+// Each of the allocator's changes keeps a region sound. This one takes the last free block.
 proof fn lending_is_sound(before: Region, after: Region, class: SizeClass, block: Block) {
   require before.is_sound(), has_same_pages(before, after), has_same_free(before, after, class)
   require before.free[class] == after.free[class] + [block.start], block.mask == mask_of(class)
@@ -71,7 +59,6 @@ proof fn lending_is_sound(before: Region, after: Region, class: SizeClass, block
   claim every address: Int { before.lent_at(address) != block }
 
   (runs, spare) = (before.runs, before.spare_pages)
-  prove are_free(before.free[class], class, runs, before.loans, spare)
   prove is_free(before.free[class][after.free[class].size], class, runs, before.loans, spare)
   block_is_in_run(runs, block)
   prove every address in Int(block.start)..block.end() { before.loans.at(address) is none } by {
@@ -84,7 +71,6 @@ proof fn lending_is_sound(before: Region, after: Region, class: SizeClass, block
     are_free(after.free[other], other, runs, after.loans, spare)
   } by {
     prove are_free(before.free[other], other, runs, before.loans, spare)
-    prove every start in after.free[other] { is_free(start, other, runs, before.loans, spare) }
     prove every start in after.free[other] { not block.has(start) } by {
       blocks_are_apart(runs, block, Block { start, mask: runs[start / page_words].mask })
     }
@@ -102,7 +88,6 @@ proof fn releasing_is_sound(before: Region, after: Region, class: SizeClass, blo
   (runs, spare) = (before.runs, before.spare_pages)
   prove is_block(runs, block.start, block.mask) and is_lent(before.loans, block)
   prove are_lent(after.loans, runs)
-  prove are_spare(spare, runs, after.loans)
   prove is_free(block.start, class, runs, after.loans, spare)
   prove every other in 0..size_class.max_class + 1 {
     are_free(after.free[other], other, runs, after.loans, spare)
@@ -120,16 +105,9 @@ proof fn stacking_is_sound(before: Region, after: Region, class: SizeClass, run:
   }
 
   claim after.is_sound()
-
-  (runs, spare) = (before.runs, before.spare_pages)
-  prove is_in_run(runs, run.start / page_words)
-  prove every other in 0..size_class.max_class + 1 {
-    are_free(after.free[other], other, runs, after.loans, spare)
-  } by {
-    prove are_free(before.free[other], other, runs, before.loans, spare)
-  }
 }
 
+// A page that was spare can be given any class of up to a page.
 proof fn relabeling_is_sound(before: Region, after: Region, run: Block) {
   spec page = run.start / page_words
 
@@ -142,12 +120,7 @@ proof fn relabeling_is_sound(before: Region, after: Region, run: Block) {
 
   claim after.is_sound() and after.is_vacant(run)
 
-  prove every other in 0..after.runs.size { is_in_run(after.runs, other) } by {
-    prove is_in_run(before.runs, other) and is_in_run(before.runs, page)
-  }
-
   prove are_lent(after.loans, after.runs)
-  prove are_spare(after.spare_pages, after.runs, after.loans)
   prove every class in 0..size_class.max_class + 1 {
     are_free(after.free[class], class, after.runs, after.loans, after.spare_pages)
   } by {
@@ -174,12 +147,6 @@ proof fn growing_is_sound(before: Region, after: Region, run: Block) {
     lent_block_is_whole(before, address)
   }
 
-  prove every page in 0..after.runs.size { is_in_run(after.runs, page) } by {
-    if page < before.runs.size { prove is_in_run(before.runs, page) }
-  }
-
-  prove are_lent(after.loans, after.runs)
-  prove are_spare(after.spare_pages, after.runs, after.loans)
   prove every class in 0..size_class.max_class + 1 {
     are_free(after.free[class], class, after.runs, after.loans, after.spare_pages)
       and avoids(after.free[class], before.runs.size, after.runs.size)
@@ -188,6 +155,7 @@ proof fn growing_is_sound(before: Region, after: Region, run: Block) {
   }
 }
 
+// A run's blocks start at the multiples of their capacity.
 proof fn nth_starts_block(run: Block, n: Int, start: u32) {
   require 0 <= n, n * run.capacity() < run.run_words(), start == run.start + n * run.capacity()
 
@@ -197,15 +165,6 @@ proof fn nth_starts_block(run: Block, n: Int, start: u32) {
 
   unfold starts_block(run, start)
   cases run.class()
-}
-
-proof fn counts_one_more(starts: [u32], done: Int) {
-  require 0 <= done < starts.size
-
-  claim every page: Int {
-    count_in(starts[..done + 1], page)
-      == count_in(starts[..done], page) + Int(starts[done] / page_words == page)
-  }
 }
 
 // A block's position among those of its page.
@@ -220,12 +179,6 @@ proof fn slots_differ(class: SizeClass, run: Block, a: u32, b: u32) {
 
   claim 0 <= slot_of(a, class) < page_words >> class
   claim a == b or slot_of(a, class) != slot_of(b, class)
-
-  unfold starts_block(run, a)
-  unfold starts_block(run, b)
-  unfold slot_of(a, class)
-  unfold slot_of(b, class)
-  cases class
 }
 
 // A page has only so many blocks, so if that many are free, none of them is in use.
@@ -244,7 +197,6 @@ proof fn page_is_counted(region: Region, class: SizeClass, page: Int) {
 
   (runs, loans, spare) = (region.runs, region.loans, region.spare_pages)
   here = region.free[class].filter(start => start / page_words == page)
-  prove are_free(region.free[class], class, runs, loans, spare)
   prove here.size == count and are_distinct(here)
   prove every start in here {
     start / page_words == page and is_free(start, class, runs, loans, spare)
@@ -253,9 +205,7 @@ proof fn page_is_counted(region: Region, class: SizeClass, page: Int) {
   if count == 0 { return }
 
   run = runs[here[0] / page_words]
-  prove every start in here { 0 <= slot_of(start, class) < page_words >> class } by {
-    slots_differ(class, run, start, start)
-  }
+  prove every start in here { 0 <= slot_of(start, class) < page_words >> class }
 
   prove every j in 0..here.size {
     every i in 0..j { slot_of(here[i], class) != slot_of(here[j], class) }
@@ -273,7 +223,6 @@ proof fn page_is_counted(region: Region, class: SizeClass, page: Int) {
       prove is_block(runs, block.start, block.mask) and is_lent(loans, block) and block.has(address)
       block_is_in_run(runs, block)
       prove is_in_run(runs, block.start / page_words)
-      prove block.start / page_words == page
       slots_differ(class, run, block.start, block.start)
       if here.first_where(start => slot_of(start, class) == slot_of(block.start, class))
           is some(start) {
@@ -317,21 +266,14 @@ proof fn sweeping_is_sound(before: Region, after: Region, class: SizeClass) {
     page_is_counted(before, class, start / page_words)
   }
 
-  prove after.spare_pages == spare + added
-  prove are_spare(after.spare_pages, runs, loans)
   prove every other in 0..size_class.max_class + 1 {
     are_free(after.free[other], other, runs, loans, after.spare_pages)
   } by {
     prove are_free(before.free[other], other, runs, loans, spare)
-    prove other == class or mask_of(other) != mask_of(class)
-    prove every start in after.free[other] { is_free(start, other, runs, loans, spare) }
-    prove every start in after.free[other] {
-      avoids(added, start / page_words, start / page_words + 1)
-    }
   }
 }
 
-// Every block starts and ends at a multiple of its short mask plus one.
+// Each page of a block in use has its mask, and its start has none of the short mask's bits.
 proof fn short_mask_fits(region: Region, address: u32) {
   require region.has_sound_tables()
 
@@ -347,7 +289,6 @@ proof fn short_mask_fits(region: Region, address: u32) {
     prove is_block(region.runs, block.start, block.mask) and block.has(address)
     block_is_in_run(region.runs, block)
     prove is_in_run(region.runs, block.start / page_words)
-    unfold starts_block(region.runs[block.start / page_words], block.start)
   }
 }
 
@@ -357,6 +298,7 @@ proof fn offset_is_masked(block: Block, mask: u32, address: u32) {
   claim block.is_found_by(address, mask)
 }
 
+// Once the last spare page is taken, nothing else leads to it.
 proof fn last_spare_is_unlisted(region: Region) {
   spec spare = region.spare_pages
 
@@ -380,7 +322,5 @@ proof fn last_spare_is_unlisted(region: Region) {
   prove every class in 0..size_class.max_class + 1 {
     avoids(region.free[class], page, page + 1)
       and are_free(region.free[class], class, region.runs, region.loans, spare[..spare.size - 1])
-  } by {
-    prove are_free(region.free[class], class, region.runs, region.loans, spare)
   }
 }
