@@ -51,11 +51,16 @@ pub fn Handle.empty() -> Handle {
 pub fn Handle.is_empty(self) -> Bool { @word.content() is :empty }
 
 // Moves the list to a new handle, and leaves this one empty.
-pub fn Handle.take(edit self) -> Handle { replace(edit self, Handle.empty()) }
+pub fn Handle.take(edit self) -> Handle {
+  claim identical(result, old self) and @is_empty()
+
+  replace(edit self, Handle.empty())
+}
 
 // The region starts empty. It grows in pages of 4 KiB, and never past max_bytes.
 pub fn Pool.new(max_bytes: ByteLimit = max_region_bytes) -> Pool {
   claim result.owns(Handle.empty()) and result.region_bytes() == 0
+  claim result.region.word_limit == max_bytes / 4
 
   Pool { region: Region.new(max_bytes / region.word_bytes) }
 }
@@ -85,7 +90,9 @@ pub fn Pool.list_of(edit self, values: [u32]) -> Handle fails Full {
 
 // Lends a list's entries in order, without copying them.
 pub inline fn Pool.values(self, list: Handle) -> [u32] {
-  claim if @owns(list) { result == @entries(list) }
+  claim if @owns(list) {
+    result == @entries(list) and result.is_empty() == list.is_empty()
+  }
 
   span = @span_of(list) else return list.word.own_values()
   @region.words[span.start()..span.end()]
@@ -94,6 +101,10 @@ pub inline fn Pool.values(self, list: Handle) -> [u32] {
 // Returns how many entries the list's block has room for, or 0 if it has no block.
 pub fn Pool.capacity(self, list: Handle) -> Size {
   claim if @owns(list) { result == @room_of(list) }
+
+  // An empty list has no block, and any block is a power of two that holds its list.
+  claim if @owns(list) and @entries(list).is_empty() { result == 0 }
+  claim if @owns(list) and result > 0 { result.is_power_of_two() and @entries(list).size <= result }
 
   span = @span_of(list) else return 0
   span.block.capacity()

@@ -52,9 +52,9 @@ pub type Change =
 // Lists are numbered in the order that they're made.
 pub type Call = list_of(List<u32>) | change(Size, Change) | split(Size, Size) | join(Size, Size)
 
-// Makes any calls on a new pool, and then freezes it. All along, each list reads as a plain list
-// does that was given the calls that weren't refused. So a program that only uses a pool's own
-// handles always meets the conditions in the pool's claims.
+// Makes any calls on a new pool, and then freezes it. Before and after the freeze, each list reads
+// as a plain list does that was given the calls that weren't refused. So a program that only uses a
+// pool's own handles always meets the conditions in the pool's claims.
 pub fn agrees_with_plain_lists(max_bytes: ByteLimit, calls: [Call]) -> ProofOnly<Bool> {
   claim result
 
@@ -68,9 +68,14 @@ pub fn agrees_with_plain_lists(max_bytes: ByteLimit, calls: [Call]) -> ProofOnly
     spec plain = after_call(plain, call)
   }
 
+  spec did_agree = lists.size == plain.size
+    and every i, list in lists { pool.values(list) == plain[i] }
+
   (frozen, handles) = pool.freeze(lists)
   proof_only(
-    handles.size == plain.size and every i, list in handles { frozen.values(list) == plain[i] },
+    did_agree
+      and handles.size == plain.size
+      and every i, list in handles { frozen.values(list) == plain[i] },
   )
 }
 
