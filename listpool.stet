@@ -79,9 +79,7 @@ pub fn Pool.list_of(edit self, values: [u32]) -> Handle fails Full {
     @has_grown_to(old self, nothing, result, values)
   }
 
-  claim if (old self).owns(nothing) and fails {
-    @has_refused(old self, nothing, nothing, values.size) and not fits_in_handle(values)
-  }
+  claim if (old self).owns(nothing) and fails { @has_refused(old self, nothing, nothing, values) }
 
   var list = Handle.empty()
   @extend(edit list, values)
@@ -117,9 +115,7 @@ pub inline fn Pool.append(edit self, edit list: Handle, value: u32) fails Full {
     @has_grown_to(old self, old list, list, wanted)
   }
 
-  claim if (old self).owns(old list) and fails {
-    @has_refused(old self, old list, list, wanted.size)
-  }
+  claim if (old self).owns(old list) and fails { @has_refused(old self, old list, list, wanted) }
 
   if not @append_quickly(edit list, value) { @append_slowly(edit list, value) }
 }
@@ -132,11 +128,7 @@ pub fn Pool.extend(edit self, edit list: Handle, values: [u32]) fails Full {
     @has_grown_to(old self, old list, list, wanted)
   }
 
-  claim if (old self).owns(old list) and fails {
-    @has_refused(old self, old list, list, wanted.size)
-  }
-
-  claim if (old self).owns(old list) and fits_in_handle(wanted) { succeeds }
+  claim if (old self).owns(old list) and fails { @has_refused(old self, old list, list, wanted) }
 
   if values.is_empty() { return }
   if list.is_empty() and Word.holding(values) is some(word) {
@@ -159,7 +151,7 @@ pub inline fn Pool.insert(edit self, edit list: Handle, at: Int, value: u32) fai
   }
 
   claim if (old self).owns(old list) and fails {
-    @has_refused(old self, old list, list, had.size + 1)
+    @has_refused(old self, old list, list, had[..at] + [value] + had[at..])
   }
 
   later_count = @values(list).size - at
@@ -184,7 +176,9 @@ pub fn Pool.set(edit self, edit list: Handle, at: Int, value: u32) fails Full {
     @has_grown_to(old self, old list, list, had.with_item_at(at, value))
   }
 
-  claim if (old self).owns(old list) and fails { @has_refused(old self, old list, list, had.size) }
+  claim if (old self).owns(old list) and fails {
+    @has_refused(old self, old list, list, had.with_item_at(at, value))
+  }
 
   if @span_of(list) is some(span) {
     @region.words[span.start() + at] = value
@@ -277,10 +271,7 @@ pub inline fn Pool.split(edit self, edit list: Handle, at: Int) -> Handle fails 
   }
 
   claim if (old self).owns(old list) and fails {
-    identical(list, old list)
-      and 0 < at
-      and not fits_in_handle(had[at..])
-      and @has_refused(old self, nothing, nothing, had.size - at)
+    identical(list, old list) and 0 < at and @has_refused(old self, nothing, nothing, had[at..])
   }
 
   if at == 0 { return list.take() }
@@ -329,7 +320,7 @@ pub inline fn Pool.join(edit self, edit list: Handle, edit other: Handle) fails 
   }
 
   claim if is_fair and fails {
-    identical(other, old other) and @has_refused(old self, old list, list, wanted.size)
+    identical(other, old other) and @has_refused(old self, old list, list, wanted)
   }
 
   if @span_of(other) is some(source) {
@@ -474,9 +465,7 @@ fn Pool.append_slowly(edit self, edit list: Handle, value: u32) fails Full {
     @has_grown_to(old self, old list, list, wanted)
   }
 
-  claim if (old self).owns(old list) and fails {
-    @has_refused(old self, old list, list, wanted.size)
-  }
+  claim if (old self).owns(old list) and fails { @has_refused(old self, old list, list, wanted) }
 
   end = @lengthen(edit list, 1)
   @region.words[end - 1] = value
@@ -503,7 +492,7 @@ inline fn Pool.lengthen(edit self, edit list: Handle, more: Size) -> Int fails F
   }
 
   claim if (old self).owns(old list) and fails and more > 0 {
-    @has_refused(old self, old list, list, wanted)
+    @has_refused_block(old self, old list, list, wanted)
   }
 
   end = if @span_of(list) is some(span) {

@@ -131,8 +131,13 @@ pub spec fn Pool.has_shrunk_to(
   @entries(now) == values and @has_changed_only(before, was, now) and @has_shrunk(before, was, now)
 }
 
-// What a call that would have given a list this length promises, if it fails.
-pub spec fn Pool.has_refused(self, before: Pool, was: Handle, now: Handle, length: Int) -> Bool {
+// What a call that would have given a list these values promises, if it fails. Nothing has changed,
+// and the values needed a new block that the pool may have no room for.
+pub spec fn Pool.has_refused(self, before: Pool, was: Handle, now: Handle, values: [u32]) -> Bool {
+  not fits_in_handle(values) and @has_refused_block(before, was, now, values.size)
+}
+
+spec fn Pool.has_refused_block(self, before: Pool, was: Handle, now: Handle, length: Int) -> Bool {
   identical(now, was)
     and @is_unchanged(before)
     and length > before.room_of(was)
