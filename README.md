@@ -66,9 +66,25 @@ bench/main.stet compares the pool with plain Lists, on 30 million random edges i
 The first two memory figures are measured peaks, and the third adds up what the frozen pool holds. The freeze itself took 0.2 s, with a peak of 374 MB.
 
 ## What's proved, and what's tested
-These are proved of the rules that choose block sizes and encode handles:
-- The size chosen for a list is a power of two that holds it. It changes on growth only if the list no longer fits, and on removal exactly when the block is down to a quarter full.
-- From any length and any block that holds it, appending and removing one entry by turns changes that size at most once.
-- A handle gives back the small value or the address that was put in it, and neither is mistaken for the other or for the empty list.
+These are proved of the pool's own calls, for any number of lists of any length, and any `max_bytes`:
+- **Lists keep their values and order.** After any calls on a new pool, each list reads as a plain list would that was given the same calls. `remove` and `pop` return the right entry, and a call leaves the other lists' values and blocks alone.
+- **Blocks in use never overlap,** even when pages go from one size class to another. Every page has a valid class, and its two tables agree on it.
+- **A call that's refused changes no list.** It's only refused if the list needs a new block, and the region is within a page, or eight bytes for each of that list's entries, of its limit.
+- **An empty list has no block,** and nor does a single small value, unless its list already had one. A block that a list leaves is no longer in use.
+- **A block is a power of two.** A list that grows only moves if it no longer fits, and then to the smallest block that holds it. One that's cut down moves just when it's down to a quarter full, to the smallest block with room for another entry, though it may stay if the pool is nearly full. A list that's split off or joined whole keeps its block.
+- **Adding and removing one entry by turns moves a list at most once,** at any positions, and whether or not the pool refuses some turns.
+- **The freeze keeps each list's values and order,** and each frozen handle leads to its own list, however long that is. The frozen region has just the entries that don't fit in a handle, end to end.
 
-That the pool follows those rules is only tested, and so is everything about the region: that every call and the freeze keep each list's values and order, that blocks never overlap, that a frozen handle leads to its own list, that empty lists occupy nothing, that a list is moved at most once by alternating, and that a refused call changes nothing. tests/model.tests compares the pool with plain lists on generated steps, test/life.sh checks the benchmark's answers at full size, test/millions.stet checks five million lists, and slow/largest.stet fills and freezes the whole 8 GiB. Positions and addresses are checked at run time.
+The claims are on the calls in listpool.stet, in the terms that promises.stet defines, and proved.stet has those about several calls. soundness.stet says what the allocator keeps true.
+
+The proofs stop here:
+- They're about handles that are used with their own pool. Once a pool has been given another's, only the rule about its pages' classes still holds.
+- They're about calls that return or are refused. That a valid call doesn't panic or run forever is only tested. Positions and addresses are checked at run time.
+- They assume std's claims, that work which is shared among the cores has a plain loop's result, and that memory doesn't run out.
+
+These are only tested:
+- That a free block is used again, that none is lost, and that a wholly free page does go to another class. So a pool that refused calls while it had free blocks would pass the proofs.
+- That the region stays within `max_bytes`, and the figures from `used_bytes` and `region_bytes`.
+- That a handle takes four bytes, and that a program with a stale one doesn't build.
+
+tests/model.tests compares the pool with plain lists on generated steps, and in a full pool whose pages change class. test/life.sh checks the benchmark's answers at full size, test/millions.stet checks five million lists, and slow/largest.stet fills and freezes the whole 8 GiB.
