@@ -70,6 +70,7 @@ These are proved of the pool's own calls, for any number of lists of any length,
 - **Lists keep their values and order.** After any calls on a new pool, each list reads as a plain list would that was given the same calls. `remove` and `pop` return the right entry, and a call leaves the other lists' values and blocks alone.
 - **Blocks in use never overlap,** even when pages go from one size class to another. Every page has a valid class, and its two tables agree on it.
 - **A call that's refused changes no list.** It's only refused if the list needs a new block, and the region is within a page, or eight bytes for each of that list's entries, of its limit.
+- **The region never grows past `max_bytes`.**
 - **An empty list has no block,** and nor does a single small value, unless its list already had one. A block that a list leaves is no longer in use.
 - **A block is a power of two.** A list that grows only moves if it no longer fits, and then to the smallest block that holds it. One that's cut down moves just when it's down to a quarter full, to the smallest block with room for another entry, though it may stay if the pool is nearly full. A list that's split off or joined whole keeps its block.
 - **Adding and removing one entry by turns moves a list at most once,** at any positions, and whether or not the pool refuses some turns.
@@ -84,7 +85,7 @@ The proofs stop here:
 
 These are only tested:
 - That a free block is used again, that none is lost, and that a wholly free page does go to another class. So a pool that refused calls while it had free blocks would pass the proofs.
-- That the region stays within `max_bytes`, and the figures from `used_bytes` and `region_bytes`.
+- That the figures from `used_bytes` and `region_bytes` are exact.
 - That a handle takes four bytes, and that a program with a stale one doesn't build.
 
 tests/model.tests compares the pool with plain lists on generated steps, and in a full pool whose pages change class. test/life.sh checks the benchmark's answers at full size, test/millions.stet checks five million lists, and slow/largest.stet fills and freezes the whole 8 GiB.

@@ -17,6 +17,9 @@ spec fn Pool.can_locate(self, list: Handle) -> Bool {
     }
 }
 
+// The pool's max_bytes, rounded down to whole words. No call changes it.
+pub spec fn Pool.byte_limit(self) -> Int { 4 * @region.word_limit }
+
 // Whether two lists don't share a block.
 pub spec fn Pool.are_apart(self, list: Handle, other: Handle) -> Bool {
   @block_of(list) is none or @block_of(list) != @block_of(other)

@@ -53,8 +53,9 @@ pub type Change =
 pub type Call = list_of(List<u32>) | change(Size, Change) | split(Size, Size) | join(Size, Size)
 
 // Makes any calls on a new pool, and then freezes it. Before and after the freeze, each list reads
-// as a plain list does that was given the calls that weren't refused. So a program that only uses a
-// pool's own handles always meets the conditions in the pool's claims.
+// as a plain list does that was given the calls that weren't refused, and those calls leave the
+// region within max_bytes. So a program that only uses a pool's own handles always meets the
+// conditions in the pool's claims.
 pub fn agrees_with_plain_lists(max_bytes: ByteLimit, calls: [Call]) -> ProofOnly<Bool> {
   claim result
 
@@ -62,18 +63,20 @@ pub fn agrees_with_plain_lists(max_bytes: ByteLimit, calls: [Call]) -> ProofOnly
   spec var plain: List<List<u32>> = []
   for call in calls {
     // This is what each call needs, and what it leaves for the next.
-    invariant are_tracked(pool, lists, plain)
+    invariant are_tracked(pool, lists, plain) and pool.byte_limit() <= max_bytes
 
     make_call(edit pool, edit lists, call, proof_only(plain)) catch Full(_) { continue }
     spec plain = after_call(plain, call)
   }
 
+  spec did_fit = pool.region_bytes() <= max_bytes
   spec did_agree = lists.size == plain.size
     and every i, list in lists { pool.values(list) == plain[i] }
 
   (frozen, handles) = pool.freeze(lists)
   proof_only(
-    did_agree
+    did_fit
+      and did_agree
       and handles.size == plain.size
       and every i, list in handles { frozen.values(list) == plain[i] },
   )
@@ -127,6 +130,7 @@ fn make_call(
   proved require are_tracked(pool, lists, plain)
 
   claim are_tracked(pool, lists, if succeeds { after_call(plain, call) } else { plain })
+  claim pool.byte_limit() == (old pool).byte_limit()
 
   spec before = pool
   spec were = lists

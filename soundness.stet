@@ -54,9 +54,12 @@ pub spec fn Region.has_lent(self, block: Block) -> Bool {
     and every address in Int(block.start)..block.end() { @lent_at(address) == block }
 }
 
-// Whether the page tables describe the blocks that are in use, and no block is both free and in
-// use, or free twice. Only releasing a block that isn't in use can make this false.
-pub spec fn Region.is_sound(self) -> Bool { @words.size == @mapped_words() and @has_sound_tables() }
+// Whether the region is within its limit, the page tables describe the blocks that are in use, and
+// no block is both free and in use, or free twice. Only releasing a block that isn't in use can
+// make this false.
+pub spec fn Region.is_sound(self) -> Bool {
+  @words.size <= @word_limit and @words.size == @mapped_words() and @has_sound_tables()
+}
 
 pub spec fn Region.mapped_words(self) -> Int { @runs.size * page_words }
 

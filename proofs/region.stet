@@ -34,10 +34,14 @@ proof fn blocks_are_apart(runs: [Block], a: Block, b: Block) {
   block_is_in_run(runs, b)
 }
 
+spec fn has_same_size(before: Region, after: Region) -> Bool {
+  after.words.size == before.words.size and after.word_limit == before.word_limit
+}
+
 // Whether a change left all but these parts of the region alone.
 spec fn has_same_pages(before: Region, after: Region) -> Bool {
   after.runs == before.runs
-    and after.words.size == before.words.size
+    and has_same_size(before, after)
     and after.spare_pages == before.spare_pages
     and after.tallies == before.tallies
 }
@@ -114,7 +118,7 @@ proof fn relabeling_is_sound(before: Region, after: Region, run: Block) {
   require before.is_sound(), is_idle(run.start, before.runs, before.loans), run.mask < page_words
   require is_unlisted(before.free, before.spare_pages, page, page + 1)
   require after.runs == before.runs.with_item_at(page, run)
-  require after.words.size == before.words.size, after.free == before.free
+  require has_same_size(before, after), after.free == before.free
   require after.loans == before.loans, after.spare_pages == before.spare_pages
   require after.tallies == before.tallies
 
@@ -130,7 +134,7 @@ proof fn relabeling_is_sound(before: Region, after: Region, run: Block) {
 
 proof fn growing_is_sound(before: Region, after: Region, run: Block) {
   require before.is_sound(), run.start == before.words.size, before.runs.is_prefix_of(after.runs)
-  require after.runs.size == before.runs.size + pages_in(run)
+  require after.runs.size == before.runs.size + pages_in(run), after.words.size <= after.word_limit
   require every page in before.runs.size..after.runs.size { after.runs[page] == run }
   require after.words.size == after.runs.size * page_words, after.free == before.free
   require after.loans == before.loans, after.spare_pages == before.spare_pages
@@ -237,7 +241,7 @@ proof fn sweeping_is_sound(before: Region, after: Region, class: SizeClass) {
   spec swept = before.free[class]
 
   require before.is_sound(), class <= page_class, has_same_free(before, after, class)
-  require after.runs == before.runs, after.words.size == before.words.size
+  require after.runs == before.runs, has_same_size(before, after)
   require after.loans == before.loans,
     are_zero(after.tallies),
     after.tallies.size >= after.runs.size
