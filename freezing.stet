@@ -168,8 +168,14 @@ fn Pool.take_in_singles(self, edit lists: [Handle]) -> Int {
     list.word = list.word.holding_if(length == 1, value)
     total += length & all_ones_if(list.word.is_stored())
     prove identical(lists[..done + 1], before[..done] + [list])
+
+    // This list is taken in, and counted if it's still in a block. Saying so saves a long search.
+    prove if is_fair { @is_taken_in(list, (old lists)[done]) }
     prove if is_fair {
       length & all_ones_if(list.word.is_stored()) == packed_size(@region.loans, list)
+    } by {
+      prove packed_size(@region.loans, list) == if list.word.is_stored() { length } else { 0 }
+      masking_chooses(length, all_ones_if(list.word.is_stored()))
     }
   }
 

@@ -241,3 +241,11 @@ proof fn handles_are_right(
     handle_is_right(pool, lists, i, handles[i], unmarked, frozen, long_lists[k])
   }
 }
+
+// A mask of all ones keeps a length, and one of all zeros drops it.
+proof fn masking_chooses(length: Int, mask: u32) {
+  require 0 <= length < 1 << 32
+
+  claim if mask == 0xffff_ffff { length & mask == length }
+  claim if mask == 0 { length & mask == 0 }
+}
