@@ -69,11 +69,11 @@ The first two memory figures are measured peaks, and the third adds up what the 
 These are proved of the pool's own calls, for any number of lists of any length, and any `max_bytes`:
 - **Lists keep their values and order.** After any calls on a new pool, each list reads as a plain list would that was given the same calls. `remove` and `pop` return the right entry, and a call leaves the other lists' values and blocks alone.
 - **Blocks in use never overlap,** even when pages go from one size class to another. Every page has a valid class, and its two tables agree on it.
-- **A call that's refused changes no list.** It's only refused if the list needs a new block, and the region is within a page, or eight bytes for each of that list's entries, of its limit.
+- **A call that's refused changes no list.** It's only refused if a list needs a new block, and the region is near its limit: within a page, or within eight bytes for each entry that the list would have.
 - **The region never grows past `max_bytes`.**
 - **An empty list has no block,** and nor does a single small value, unless its list already had one. A block that a list leaves is no longer in use.
-- **A block is a power of two.** A list that grows only moves if it no longer fits, and then to the smallest block that holds it. One that's cut down moves just when it's down to a quarter full, to the smallest block with room for another entry, though it may stay if the pool is nearly full. A list that's split off or joined whole keeps its block.
-- **Adding and removing one entry by turns moves a list at most once,** at any positions, and whether or not the pool refuses some turns.
+- **A block's capacity is a power of two,** from two entries up. A list that grows only moves if it no longer fits, and then to the smallest block that holds it. One that's cut down moves just when it's down to a quarter full, to the smallest block with room for another entry, though it may stay if the pool is nearly full. A list that's split off whole, or joined to an empty one, keeps its block.
+- **Adding and removing one entry by turns moves a list at most once,** at any positions, and whether or not the pool refuses some turns. Going between no entry and one large one takes and frees a block each time, but copies nothing, and isn't counted.
 - **The freeze keeps each list's values and order,** and each frozen handle leads to its own list, however long that is. The frozen region has just the entries that don't fit in a handle, end to end.
 
 The claims are on the calls in listpool.stet, in the terms that promises.stet defines, and proved.stet has those about several calls. soundness.stet says what the allocator keeps true.
