@@ -104,6 +104,7 @@ fn mark_batches(edit packed: PackedRegion, batches: [List<(u32, u32)>], _starts:
   }
 
   for k, batch in batches {
+    // The earlier batches' long lists can be found, and nothing after them is marked yet.
     invariant if is_fair {
       packed.is_unmarked_from(_starts[k])
         and every j in 0..k { are_marked(batches[j], packed, _starts[k]) }

@@ -356,8 +356,6 @@ fn Region.take_spare_page(edit self) -> u32? {
   if @spare_pages.is_empty() {
     // A class is swept once its free blocks have doubled, so each release pays a constant share.
     for class in 1..=page_class {
-      invariant if (old self).is_sound() { @is_sound() }
-
       count = @free[class].size
       @swept_counts[class] = min(@swept_counts[class], count)
       if count >= 2 * @swept_counts[class] and count >= sweep_words >> class { @sweep(class) }

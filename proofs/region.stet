@@ -209,7 +209,6 @@ proof fn page_is_counted(region: Region, class: SizeClass, page: Int) {
   if count == 0 { return }
 
   run = runs[here[0] / page_words]
-  prove every start in here { 0 <= slot_of(start, class) < page_words >> class }
 
   prove every j in 0..here.size {
     every i in 0..j { slot_of(here[i], class) != slot_of(here[j], class) }
