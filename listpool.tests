@@ -98,6 +98,26 @@ test "a full pool still lets a list be cut down" {
   expect list.is_empty() and pool.used_bytes() == 0
 }
 
+test "clearing a small pool's only list makes room for one of another size" {
+  var pool = Pool.new(max_bytes: 4096), list = pool.list_of([1, 2])
+  pool.clear(edit list)
+  pool.extend(edit list, [1, 2, 3])
+  expect pool.values(list) == [1, 2, 3]
+}
+
+test "clearing the rest of a full pool's lists makes room, after clearing most of them didn't" {
+  var pool = Pool.new(max_bytes: 64 * 4096)
+  var lists = List.filled_by(64 * 4, _ => pool.list_of(numbers(256)))
+  for i, edit list in lists {
+    if i % 4 != 0 { pool.clear(edit list) }
+  }
+
+  expect pool.list_of([1, 2]) fails Full {}
+  for edit list in lists { pool.clear(edit list) }
+  pool.extend(edit lists[0], [1, 2])
+  expect pool.values(lists[0]) == [1, 2]
+}
+
 test "a steady turnover of lists needs no more memory" {
   var pool = Pool.new(), list = Handle.empty()
   for _ in 0..1000 {
