@@ -1,3 +1,5 @@
+import random
+
 test "small blocks lie side by side, with a page for each class" {
   var region = Region.new(max_words)
   starts = [1, 1, 3, 1, 3].map(class => region.allocate(class)?.start)
@@ -108,4 +110,46 @@ test "the blocks of any small class fill a limited region, and then give it to a
 
   expect region.block_at(kept.start) == kept
   expect given == 17 * page_words - if first == second { kept.capacity() } else { page_words }
+}
+
+// Whether a region of this many pages has a place for a block, judging only by the blocks in use.
+fn has_place(page_count: Int, held: [Block], capacity: Int) -> Bool {
+  var used = List.filled(page_count, 0), sizes = List.filled(page_count, 0)
+  for block in held {
+    for page in block.start / page_words..end_of(block).ceil_div(page_words) {
+      used[page] += min(block.capacity(), page_words)
+      sizes[page] = block.capacity()
+    }
+  }
+
+  for page in 0..page_count {
+    if used[page] == 0 or (sizes[page] == capacity and used[page] < page_words) { return true }
+  }
+
+  false
+}
+
+test "a block is only refused if the blocks in use leave no place for it" (seed: u32) {
+  var rng = random.new(seed), held = List<Block>()
+  page_count = 1 + rng.below(16)
+  var region = Region.new(page_count * page_words + rng.below(page_words))
+  for _ in 0..60 {
+    class = 1 + rng.below(page_class)
+    for _ in 0..=rng.below(1 + ((3 * page_words) >> class)) {
+      block = region.allocate(class) else {
+        expect not has_place(page_count, held, 1 << class)
+        break
+      }
+
+      held.push(block)
+    }
+
+    // The latest blocks tend to free whole pages, and others tend to leave holes.
+    is_scattered = rng.below(2) == 0
+    for _ in 0..rng.below(1 + (held.size >> rng.below(6))) {
+      region.release(held.remove(if is_scattered { rng.below(held.size) } else { held.size - 1 }))
+    }
+
+    expect region.used_words() == held.sum(block => block.capacity())
+  }
 }

@@ -271,3 +271,29 @@ test "a full pool agrees with plain lists while its pages change class" (seed: u
 
   trial.check_freeze()
 }
+
+// Makes lists of one size until the pool refuses.
+fn fill(edit pool: Pool, size: Size) -> List<Handle> {
+  var lists = List<Handle>()
+  values = List.filled(size, u32(7))
+  loop {
+    lists.push(pool.list_of(values) catch listpool.Full(_) { return lists })
+  }
+}
+
+test "once every list is cleared, a pool has all the room of a new one" (seed: u32) {
+  var rng = random.new(seed), lists = List<Handle>()
+  limit = 4096 * (1 + rng.below(48))
+  var pool = Pool.new(limit)
+  for _ in 0..4 {
+    lists.append(fill(edit pool, 2 << rng.below(10)))
+    kept_share = 2 + rng.below(20)
+    for edit list in lists {
+      if rng.below(kept_share) != 0 { pool.clear(edit list) }
+    }
+  }
+
+  for edit list in lists { pool.clear(edit list) }
+  size = 2 << rng.below(10)
+  expect fill(edit pool, size).size == limit / (4 * size)
+}
