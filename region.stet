@@ -5,7 +5,7 @@
 // it's in. That is why a block needs no header. The address of a list's last entry says where the
 // list starts, how long it is and how much room it has.
 
-part soundness, proofs/region
+part reclaiming, soundness, proofs/region
 
 import ./size_class { SizeClass }
 
@@ -56,7 +56,7 @@ fn Block.run_words(self) -> Int { max(@capacity(), page_words) }
 
 fn Block.short_mask(self) -> u8 { u8(min(@mask, large_mask)) }
 
-// A class isn't swept for less than this many free words.
+// While the region can grow, a class isn't swept for less than this many free words.
 const sweep_words = 16 * page_words
 
 // Stands for this mask and all the larger ones, which don't fit in a byte.
@@ -78,8 +78,9 @@ pub type Region {
   // The starts of pages whose blocks were all free, and that any class of up to a page can have.
   spare_pages: List<u32> = [],
 
-  // The free blocks that each small class was left with when it was last swept, or fewer since.
-  swept_counts: [Size; page_class + 1] = [0; page_class + 1],
+  // How many blocks each class has been given back since it was last swept. They pay for its next
+  // sweep, which has to look at all of its free blocks.
+  release_counts: [Int; size_class.max_class + 1] = [0; size_class.max_class + 1],
 
   // Where a sweep counts each page's free blocks. At other times they're all 0.
   tallies: List<u16> = [],
@@ -145,8 +146,8 @@ pub inline fn Region.block_at(self, address: u32) -> Block? {
   Block { start: address - ((address - run.start) & run.mask), mask: run.mask }
 }
 
-// Returns none, and changes nothing, if no such block is free and the region can't grow enough.
-pub inline fn Region.allocate(edit self, class: SizeClass) -> Block? {
+// Returns none if there's no room for such a block. Room is only reclaimed for one that's needed.
+pub inline fn Region.allocate(edit self, class: SizeClass, is_needed: Bool = true) -> Block? {
   claim if (old self).is_sound() { @is_sound() }
   claim if (old self).is_sound() {
     if result is some(block) {
@@ -158,7 +159,7 @@ pub inline fn Region.allocate(edit self, class: SizeClass) -> Block? {
     }
   }
 
-  if @free[class].is_empty() and not @add_run(class) { return none }
+  if @free[class].is_empty() and not @add_run(class, is_needed) { return none }
   @take_free(class)
 }
 
@@ -191,6 +192,7 @@ inline fn Region.release_in(edit self, class: SizeClass, block: Block) {
   }
 
   @free[class].push(block.start)
+  @release_counts[class] += 1
   @loans = proof_only(@loans.marked(block, none))
   proof if (old self).is_sound() and (old self).has_lent(block) {
     releasing_is_sound(old self, self, class, block)
@@ -198,7 +200,7 @@ inline fn Region.release_in(edit self, class: SizeClass, block: Block) {
 }
 
 // Moves a block's first words to a new one, and returns where that starts. If there's no room for
-// it, it returns none and they stay where they are.
+// it, it returns none and they stay where they are. They can do without a smaller block.
 pub inline fn Region.move(edit self, block: Block, count: Size, class: SizeClass) -> u32? {
   spec is_fair = (old self).is_sound()
     and (old self).has_lent(block)
@@ -213,7 +215,7 @@ pub inline fn Region.move(edit self, block: Block, count: Size, class: SizeClass
     }
   }
 
-  start = (try @allocate(class)).start
+  start = (try @allocate(class, is_needed: class > block.class())).start
   @copy_words(block.start, start, count)
   @release(block)
   start
@@ -262,9 +264,9 @@ fn Region.copy_many(edit self, from: Size, to: Size, count: Size) {
   @words.copy_items(from, to, count)
 }
 
-// Gives a class a run of free blocks, or returns false if that would pass the region's limit. A
-// block of several pages is never broken up, so reusing pages can't make the region grow later.
-fn Region.add_run(edit self, class: SizeClass) -> Bool {
+// Gives a class a run of free blocks, or returns false if there's no room for one. A block of
+// several pages is never broken up, so reusing pages can't make the region grow later.
+fn Region.add_run(edit self, class: SizeClass, is_needed: Bool) -> Bool {
   claim if (old self).is_sound() { @is_sound() }
   claim if (old self).is_sound() {
     if result {
@@ -274,7 +276,11 @@ fn Region.add_run(edit self, class: SizeClass) -> Bool {
     }
   }
 
-  run = @reuse_page(class) else @grow(class) else return false
+  run = @reuse_page(class) else @grow(class) else {
+    if not is_needed { return false }
+    @reclaim(class) else return false
+  }
+
   spec before = self
   stack_blocks(edit @free[class], run)
   proof if (old self).is_sound() { stacking_is_sound(before, self, class, run) }
@@ -354,11 +360,9 @@ fn Region.take_spare_page(edit self) -> u32? {
   }
 
   if @spare_pages.is_empty() {
-    // A class is swept once its free blocks have doubled, so each release pays a constant share.
     for class in 1..=page_class {
       count = @free[class].size
-      @swept_counts[class] = min(@swept_counts[class], count)
-      if count >= 2 * @swept_counts[class] and count >= sweep_words >> class { @sweep(class) }
+      if sweep_words >> class <= count <= 2 * @release_counts[class] { @sweep(class) }
     }
   }
 
@@ -375,7 +379,7 @@ fn Region.sweep(edit self, class: SizeClass) {
 
   @tallies.grow_to(@masks.size, 0)
   take_full_pages(edit @free[class], page_words >> class, edit @tallies, edit @spare_pages)
-  @swept_counts[class] = @free[class].size
+  @release_counts[class] = 0
   proof if (old self).is_sound() {
     prove every page in 0..@tallies.size {
       count_in(old @free[class], page) <= page_words >> class

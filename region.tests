@@ -84,13 +84,25 @@ test "a sweep that finds no free page refuses, and loses no block" {
   blocks = List.filled_by(40 * 2, _ => region.allocate(9) else panic("there's room"))
   for i in 0..blocks.size by 2 { region.release(blocks[i]) }
   expect region.allocate(3) is none
-  expect region.swept_counts[9] == 40 and region.used_words() == 20 * page_words
+  expect region.free[9].size == 40 and region.release_counts[9] == 0
+  expect region.used_words() == 20 * page_words
 
   // What the first sweep counted mustn't be added to what the next one does.
   for i in 1..blocks.size by 2 { region.release(blocks[i]) }
   starts = List.filled_by(40, _ => (region.allocate(10) else panic("a page is free")).start)
   expect starts.sorted() == List.filled_by(40, page => u32(page * page_words))
   expect region.allocate(9) is none
+}
+
+test "a class gives up all of its pages once the last block on each is released" {
+  class = each(1..page_class)
+  var region = Region.new(20 * page_words), blocks = List<Block>()
+  while region.allocate(class) is some(block) { blocks.push(block) }
+  for block in blocks.filter(block => block.start % page_words != 0) { region.release(block) }
+  expect region.allocate(page_class) is none
+
+  for block in blocks.filter(block => block.start % page_words == 0) { region.release(block) }
+  for _ in 0..20 { expect region.allocate(page_class) is not none }
 }
 
 test "the blocks of any small class fill a limited region, and then give it to any other" {
