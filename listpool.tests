@@ -118,6 +118,23 @@ test "clearing the rest of a full pool's lists makes room, after clearing most o
   expect pool.values(lists[0]) == [1, 2]
 }
 
+test "clearing a list of several pages makes room for shorter ones" {
+  var pool = Pool.new(max_bytes: 4 * 4096), list = pool.list_of(numbers(4000))
+  pool.clear(edit list)
+  values = numbers(each(2, 2000))
+  pool.extend(edit list, values)
+  expect pool.values(list) == values
+}
+
+test "clearing shorter lists makes room for one of several pages" {
+  (count, size) = each((1, 2), (4, 1000), (1, 2000), (2, 2000))
+  var pool = Pool.new(max_bytes: 4 * 4096)
+  var lists = List.filled_by(count, _ => pool.list_of(numbers(size)))
+  for edit list in lists { pool.clear(edit list) }
+  pool.extend(edit lists[0], numbers(4000))
+  expect pool.values(lists[0]) == numbers(4000)
+}
+
 test "a steady turnover of lists needs no more memory" {
   var pool = Pool.new(), list = Handle.empty()
   for _ in 0..1000 {
