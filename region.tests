@@ -134,8 +134,11 @@ fn has_place(page_count: Int, held: [Block], capacity: Int) -> Bool {
     }
   }
 
+  var unused_pages = 0
   for page in 0..page_count {
-    if used[page] == 0 or (sizes[page] == capacity and used[page] < page_words) { return true }
+    unused_pages = if used[page] == 0 { unused_pages + 1 } else { 0 }
+    if unused_pages * page_words >= capacity { return true }
+    if sizes[page] == capacity and used[page] < page_words { return true }
   }
 
   false
@@ -146,7 +149,7 @@ test "a block is only refused if the blocks in use leave no place for it" (seed:
   page_count = 1 + rng.below(16)
   var region = Region.new(page_count * page_words + rng.below(page_words))
   for _ in 0..60 {
-    class = 1 + rng.below(page_class)
+    class = 1 + rng.below(page_class + 4)
     for _ in 0..=rng.below(1 + ((3 * page_words) >> class)) {
       block = region.allocate(class) else {
         expect not has_place(page_count, held, 1 << class)

@@ -286,7 +286,7 @@ test "once every list is cleared, a pool has all the room of a new one" (seed: u
   limit = 4096 * (1 + rng.below(48))
   var pool = Pool.new(limit)
   for _ in 0..4 {
-    lists.append(fill(edit pool, 2 << rng.below(10)))
+    lists.append(fill(edit pool, 2 << rng.below(15)))
     kept_share = 2 + rng.below(20)
     for edit list in lists {
       if rng.below(kept_share) != 0 { pool.clear(edit list) }
@@ -294,6 +294,12 @@ test "once every list is cleared, a pool has all the room of a new one" (seed: u
   }
 
   for edit list in lists { pool.clear(edit list) }
+  if rng.below(2) == 0 {
+    longest = 1 << ((limit / 4).bit_width() - 1)
+    var list = pool.list_of(List.filled(longest, u32(7)))
+    pool.clear(edit list)
+  }
+
   size = 2 << rng.below(10)
   expect fill(edit pool, size).size == limit / (4 * size)
 }
