@@ -5,7 +5,7 @@
 // it's in. That is why a block needs no header. The address of a list's last entry says where the
 // list starts, how long it is and how much room it has.
 
-part reclaiming, soundness, proofs/region
+part reclaiming, soundness, proofs/reclaiming, proofs/region
 
 import ./size_class { SizeClass }
 
@@ -75,8 +75,12 @@ pub type Region {
   // taking one would often have to wait for memory.
   free: [List<u32>; size_class.max_class + 1] = [[]; size_class.max_class + 1],
 
-  // The starts of pages whose blocks were all free, and that any class of up to a page can have.
+  // The starts of pages whose blocks were all free, and that any class can have.
   spare_pages: List<u32> = [],
+
+  // The smallest class for which those had no row, unless a page has become spare since. It saves
+  // looking again at each refusal.
+  rowless_class: SizeClass? = none,
 
   // How many blocks each class has been given back since it was last swept. They pay for its next
   // sweep, which has to look at all of its free blocks.
@@ -264,8 +268,8 @@ fn Region.copy_many(edit self, from: Size, to: Size, count: Size) {
   @words.copy_items(from, to, count)
 }
 
-// Gives a class a run of free blocks, or returns false if there's no room for one. A block of
-// several pages is never broken up, so reusing pages can't make the region grow later.
+// Gives a class a run of free blocks, or returns false if there's no room for one. Blocks of
+// several pages are only broken up as a last resort, since that could make the region grow later.
 fn Region.add_run(edit self, class: SizeClass, is_needed: Bool) -> Bool {
   claim if (old self).is_sound() { @is_sound() }
   claim if (old self).is_sound() {
@@ -378,7 +382,9 @@ fn Region.sweep(edit self, class: SizeClass) {
   claim if (old self).is_sound() { @is_sound() }
 
   @tallies.grow_to(@masks.size, 0)
+  spare_count = @spare_pages.size
   take_full_pages(edit @free[class], page_words >> class, edit @tallies, edit @spare_pages)
+  if @spare_pages.size > spare_count { @rowless_class = none }
   @release_counts[class] = 0
   proof if (old self).is_sound() {
     prove every page in 0..@tallies.size {

@@ -26,4 +26,7 @@ fn evict(max_bytes: listpool.ByteLimit, old_size: Size, new_size: Size) {
   }
 }
 
-fn main() { evict(8 << 20, 2, 3) }
+fn main() {
+  evict(8 << 20, 2, 3)
+  evict(256 << 20, 64, 1 << 20)
+}
