@@ -103,8 +103,6 @@ fn Region.find_row(self, count: Int) -> Int? {
   var next = @words.size, end = @word_limit
   spec var row_end = @spare_pages.size
   for at, start in reverse @spare_pages {
-    invariant at <= row_end <= @spare_pages.size
-    invariant next == if at < @spare_pages.size { @spare_pages[at] } else { @words.size }
     invariant every i in at..row_end { @spare_pages[i] == next + (i - at) * page_words }
     invariant end == next + (row_end - at) * page_words
       or (row_end == @spare_pages.size

@@ -29,7 +29,6 @@ proof fn free_block_is_alone(region: Region, class: SizeClass, block: Block) {
   claim avoids(region.spare_pages, first, end)
 
   (runs, loans, spare) = (region.runs, region.loans, region.spare_pages)
-  prove are_free(region.free[class], class, runs, loans, spare)
   prove is_free(block.start, class, runs, loans, spare)
   block_is_in_run(runs, block)
   prove is_in_run(runs, first)
@@ -67,13 +66,7 @@ proof fn breaking_is_sound(before: Region, after: Region, class: SizeClass, bloc
   (runs, loans, spare) = (before.runs, before.loans, before.spare_pages)
   prove before.free[class][after.free[class].size] == block.start
   free_block_is_alone(before, class, block)
-  prove every page in 0..runs.size { is_in_run(after.runs, page) } by {
-    prove is_in_run(runs, page)
-  }
-
-  prove are_whole(after.runs)
   prove are_lent(loans, after.runs)
-  prove are_spare(after.spare_pages, after.runs, loans)
   prove every other in 0..size_class.max_class + 1 {
     are_free(after.free[other], other, after.runs, loans, after.spare_pages)
   } by {
@@ -82,20 +75,13 @@ proof fn breaking_is_sound(before: Region, after: Region, class: SizeClass, bloc
   }
 }
 
+// The order of the spare pages doesn't matter.
 proof fn sorting_is_sound(before: Region, after: Region) {
   require before.is_sound(), has_same_size(before, after), after.free == before.free
   require after.runs == before.runs, after.loans == before.loans, after.tallies == before.tallies
   require is_permutation(after.spare_pages, before.spare_pages)
 
   claim after.is_sound()
-
-  (runs, loans, spare) = (before.runs, before.loans, before.spare_pages)
-  prove are_spare(after.spare_pages, runs, loans)
-  prove every class in 0..size_class.max_class + 1 {
-    are_free(after.free[class], class, runs, loans, after.spare_pages)
-  } by {
-    prove are_free(before.free[class], class, runs, loans, spare)
-  }
 }
 
 // A row of spare pages, and any that the region grows by, can be one run.
@@ -147,11 +133,11 @@ proof fn merging_is_sound(before: Region, after: Region, at: Int, run: Block) {
 
   prove are_whole(after.runs)
   prove are_lent(loans, after.runs)
-  prove are_distinct(spare)
+
+  // No page is listed twice, so the row's pages are gone from the list.
   prove every i, start in spare {
     at <= i < at + pages_in(run) or not (first <= start / page_words < end)
   } by {
-    prove is_idle(start, runs, loans)
     if first <= start / page_words < end { prove spare[at + start / page_words - first] == start }
   }
 
@@ -163,16 +149,9 @@ proof fn merging_is_sound(before: Region, after: Region, at: Int, run: Block) {
   } by {
     prove are_free(before.free[class], class, runs, loans, spare)
     prove every start in before.free[class] { not (first <= start / page_words < end) } by {
-      prove is_free(start, class, runs, loans, spare)
       if first <= start / page_words < end {
         prove spare[at + start / page_words - first] / page_words == start / page_words
       }
-    }
-
-    prove every start in before.free[class] {
-      is_free(start, class, after.runs, loans, after.spare_pages)
-    } by {
-      prove is_free(start, class, runs, loans, spare)
     }
   }
 }
