@@ -135,6 +135,34 @@ test "clearing shorter lists makes room for one of several pages" {
   expect pool.values(lists[0]) == numbers(4000)
 }
 
+test "a list that outgrows its block can have the pages of one that was cleared" {
+  var pool = Pool.new(max_bytes: 3 * 4096), list = pool.list_of([1, 2])
+  var cleared = pool.list_of(numbers(2048))
+  pool.clear(edit cleared)
+  pool.append(edit list, 3)
+  expect pool.values(list) == [1, 2, 3]
+}
+
+test "a long list that found no free pages in a row fits once the list between them is cleared" {
+  var pool = Pool.new(max_bytes: 6 * 4096)
+  var lists = List.filled_by(3, _ => pool.list_of(numbers(2048)))
+  pool.clear(edit lists[0])
+  pool.clear(edit lists[2])
+  expect pool.list_of(numbers(4096)) fails Full {}
+  pool.clear(edit lists[1])
+  pool.extend(edit lists[0], numbers(4096))
+  expect pool.values(lists[0]) == numbers(4096)
+}
+
+test "cutting a list down doesn't break up a free block that a long list could have" {
+  var pool = Pool.new(max_bytes: 3 * 4096), long = pool.list_of(numbers(2048))
+  var list = pool.list_of(numbers(1024))
+  pool.clear(edit long)
+  pool.truncate(edit list, 2)
+  pool.extend(edit long, numbers(2048))
+  expect pool.values(list) == numbers(2) and pool.values(long) == numbers(2048)
+}
+
 test "a steady turnover of lists needs no more memory" {
   var pool = Pool.new(), list = Handle.empty()
   for _ in 0..1000 {
