@@ -74,13 +74,14 @@ These are proved of the pool's own calls, for any number of lists of any length,
 - **An empty list has no block,** and nor does a single small value, unless its list already had one. A block that a list leaves is no longer in use.
 - **A block's capacity is a power of two,** from two entries up. A list that grows only moves if it no longer fits, and then to the smallest block that holds it. One that's cut down moves just when it's down to a quarter full, to the smallest block with room for another entry, though it may stay if the pool is nearly full. A list that's split off whole, or joined to an empty one, keeps its block.
 - **Adding and removing one entry by turns moves a list at most once,** at any positions, and whether or not the pool refuses some turns. Going between no entry and one large one takes and frees a block each time, but copies nothing, and isn't counted.
+- **Reading a list never panics or hangs,** before or after the freeze.
 - **The freeze keeps each list's values and order,** and each frozen handle leads to its own list, however long that is. The frozen region has just the entries that don't fit in a handle, end to end.
 
 The claims are on the calls in listpool.stet, in the terms that promises.stet defines, and proved.stet has those about several calls. soundness.stet says what the allocator keeps true.
 
 The proofs stop here:
 - They're about handles that are used with their own pool. Once a pool has been given another's, only the rule about its pages' classes still holds.
-- They're about calls that return or are refused. That a valid call doesn't panic or run forever is only tested. Positions and addresses are checked at run time.
+- They're about calls that return or are refused. That a valid change or a freeze doesn't panic or run forever is only tested. Positions and addresses are checked at run time.
 - They assume std's claims, that work which is shared among the cores has a plain loop's result, and that memory doesn't run out.
 
 These are only tested:

@@ -1,5 +1,26 @@
-// Laws about several calls. This file is only here for its proofs, and users can't import it.
-import ./listpool { ByteLimit, Full, Handle, Pool }
+// Laws about several calls, and about reading. This file is only here for its proofs, and users
+// can't import it.
+import ./listpool { ByteLimit, FrozenHandle, FrozenPool, Full, Handle, Pool }
+
+// The pool's other claims are about calls that return. Reading one of its own lists always does.
+pub fn read_list(pool: Pool, list: Handle) -> (Size, Size) {
+  proved require pool.owns(list)
+
+  claim never panics
+  claim terminates
+
+  (pool.values(list).size, pool.capacity(list))
+}
+
+// So does reading a handle that came from the freeze.
+pub fn read_frozen_list(frozen: FrozenPool, list: FrozenHandle, _values: [u32]) -> Size {
+  proved require frozen.holds(list, _values)
+
+  claim never panics
+  claim terminates
+
+  frozen.values(list).size
+}
 
 // One turn adds or removes an entry at this position, or at the end if there's none.
 pub data Turn { at: Int?, value: u32 }
