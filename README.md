@@ -40,13 +40,15 @@ demo/main.stet also removes, splits and joins. Build and run it with `stet build
 - **A call updates the handle in place.** Handles can't be copied, so a program that would use a stale one doesn't build. To duplicate a list, write `pool.list_of(copy pool.values(list))`. You need the same `copy` to change the pool while you loop over one of its lists.
 - **Use a handle only with its own pool.** Four bytes leave no room to check that, and with another pool it can panic, or read or overwrite other lists.
 - **Clear a list before you drop its handle,** or its block stays in use until the freeze. `freeze` keeps only the lists that you pass to it.
-- **A call that needs more room than the pool has fails with `Full`,** and changes nothing. `remove`, `pop`, `truncate`, `clear` and `freeze` never fail. A position outside the list panics.
-- **Handles set two limits:** a region of just under 8 GiB, and 2^30 entries in one list.
+- **A call that needs more room than the pool has fails with `Full`,** and changes no list. It first tries the pages that other lists have freed, so a pool whose lists are all cleared takes any list that a new one would. `remove`, `pop`, `truncate`, `clear` and `freeze` never fail. A position outside the list panics.
+- **Handles set two limits:** a region of just under 8 GiB, and 2^30 entries in one list. A list that moves needs both blocks at once, so one that grows by `append` can stop at 2^29.
 
 ## Memory and speed
-A list moves to a larger block when it outgrows its own, and to a smaller one only when it's down to a quarter full. A freed block is reused by lists of the same size class, and a page whose blocks are all free can go to another class. The region never shrinks until it's frozen.
+A list moves to a larger block when it outgrows its own, and to a smaller one only when it's down to a quarter full. A freed block is reused by lists of the same size class, and a page whose blocks are all free can go to another class. Blocks of several pages, which lists of over 1,024 entries have, are only broken up or made from free pages once the region can't grow. Until then, each of those classes keeps all that it ever needed. The region never shrinks until it's frozen.
 
-Each 4 KiB page holds blocks of one class, and a handle is the address of its list's last entry. So a table of one byte a page gives a short list's start, length and capacity. Outside the region, a pool keeps 11 bytes for each page and four for each free block.
+At its limit, a pool is slower to find a block for another class. That may take a search of all the free pages, which averaged 0.2 ms a call on the worst load that was tried on 1 GiB.
+
+Each 4 KiB page holds blocks of one class, and a handle is the address of its list's last entry. So a table of one byte a page gives a short list's start, length and capacity. Outside the region, a pool keeps 11 bytes for each page and four for each free block, counting the most that each class has had at once.
 
 A frozen pool has four bytes for each entry that isn't in a handle. A frozen handle holds its list's length too, if that fits beside the address. For longer lists there's an index of half a bit for each entry, or a bit and a half from 128 MiB up. While it freezes, both regions are in memory. A freeze of more than 32,768 lists is shared among the cores, and the runtime for threads adds about 1 MB to the program.
 
@@ -85,8 +87,8 @@ The proofs stop here:
 - They assume std's claims, that work which is shared among the cores has a plain loop's result, and that memory doesn't run out.
 
 These are only tested:
-- That a free block is used again, that none is lost, and that a wholly free page does go to another class. So a pool that refused calls while it had free blocks would pass the proofs.
+- That a free block is used again, that none is lost, and that free pages do go to another class before a call is refused. So a pool that refused calls while it had free blocks would pass the proofs.
 - That the figures from `used_bytes` and `region_bytes` are exact.
 - That a handle takes four bytes, and that a program with a stale one doesn't build.
 
-tests/model.tests compares the pool with plain lists on generated steps, and in a full pool whose pages change class. test/life.sh checks the benchmark's answers at full size, test/millions.stet checks five million lists, and slow/largest.stet fills and freezes the whole 8 GiB.
+tests/model.tests compares the pool with plain lists on generated steps, and in a full pool whose pages change class. region.tests checks each refusal by a small region against the blocks in use, and test/evicting.stet that clearing lists makes room in a large one. test/life.sh checks the benchmark's answers at full size, test/millions.stet checks five million lists, and slow/largest.stet fills and freezes the whole 8 GiB.
