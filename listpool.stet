@@ -7,10 +7,11 @@
 
 pub module
 
-part freezing, promises, proofs/freezing
+part freezing, promises, whole_lists, proofs/freezing
 
 import parallel
 import ./handle_word { Word, all_ones_if }
+import ./in_place
 import ./packed_region { PackedRegion }
 import ./region { Block, Loans, Region }
 import ./size_class { Length }

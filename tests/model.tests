@@ -19,6 +19,7 @@ type Change =
   | clear
   | split_into(Pick, Position)
   | join_from(Pick)
+  | filter(u8)
 
 data Step { pick: Pick, change: Change }
 
@@ -28,6 +29,9 @@ fn Trial.new(max_bytes: listpool.ByteLimit, count: Size = list_count) -> Trial {
   lists = List.filled_by(count, _ => Handle.empty())
   Trial { pool: Pool.new(max_bytes), lists, model: List.filled(count, []), max_bytes }
 }
+
+// Each of the bits stands for one remainder by eight.
+fn has_remainder(value: u32, remainders: u8) -> Bool { (remainders >> (value % 8)) & 1 == 1 }
 
 // Each change goes to the pool first, so the model is left as it was if the pool refuses.
 fn Trial.apply(edit self, pick: Size, change: Change) {
@@ -73,6 +77,17 @@ fn Trial.apply(edit self, pick: Size, change: Change) {
     :join_from(other) => if other != pick {
       @lists.edit_two(pick, other, (edit list, edit rest) => @pool.join(edit list, edit rest))
       @model.edit_two(pick, other, (edit list, edit rest) => list.append(rest.take()))
+    }
+    :filter(remainders) => {
+      var asked = List<u32>()
+      gone = @pool.filter(edit @lists[pick], value => {
+        asked.push(value)
+        has_remainder(value, remainders)
+      })
+
+      expect asked == @model[pick]
+      @model[pick].retain(value => has_remainder(value, remainders))
+      expect gone == size - @model[pick].size
     }
   }
 }
@@ -169,7 +184,7 @@ fn random_step(edit rng: random.Rng) -> Step {
   value = u32(rng.below(1 << 32))
   position = u16(rng.below(1 << 16))
   other = rng.below(list_count)
-  change: Change = match rng.below(14) {
+  change: Change = match rng.below(15) {
     0..=2 => :append(value)
     3 => :extend(value, rng.below(20))
     4 => :insert(position, value)
@@ -179,7 +194,8 @@ fn random_step(edit rng: random.Rng) -> Step {
     10 => :truncate(position)
     11 => :clear
     12 => :split_into(other, position)
-    else => :join_from(other)
+    13 => :join_from(other)
+    else => :filter(u8(rng.below(256)))
   }
 
   Step { pick: rng.below(list_count), change }

@@ -1,0 +1,16 @@
+// Changes a list's entries where they are. These know nothing of blocks, so one that drops entries
+// moves the rest to the front and returns how many those are.
+
+// Asks about each value once, first to last.
+pub fn filter(edit values: [u32], keep: fn(u32) -> Bool) -> Size {
+  var kept = 0
+  for at in 0..values.size {
+    value = values[at]
+    if keep(value) {
+      values[kept] = value
+      kept += 1
+    }
+  }
+
+  kept
+}

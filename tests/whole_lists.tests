@@ -1,0 +1,59 @@
+// Examples of the calls that change a whole list, as a user sees them.
+import listpool { Handle, Pool }
+
+// The first value that's too large for a handle.
+const large: u32 = 1 << 31
+
+fn from_to(first: Int, last: Int) -> List<u32> {
+  List.filled_by(last - first + 1, i => u32(first + i))
+}
+
+test "filtering asks about each entry in order, and shrinks the list as a removal does" {
+  var pool = Pool.new(), list = pool.list_of(from_to(1, 16)), asked = List<u32>()
+  gone = pool.filter(edit list, value => {
+    asked.push(value)
+    value > 8
+  })
+
+  expect asked == from_to(1, 16) and gone == 8
+  expect pool.values(list) == from_to(9, 16) and pool.capacity(list) == 16
+
+  expect pool.filter(edit list, value => value % 4 == 0) == 6
+  expect pool.values(list) == [12, 16] and pool.capacity(list) == 4
+
+  expect pool.filter(edit list, _ => false) == 2
+  expect list.is_empty() and pool.used_bytes() == 0
+}
+
+test "filtering asks once about a single value, and never about an empty list" {
+  values: List<u32> = each([], [5], [large])
+  is_kept = each(true, false)
+  var pool = Pool.new(), list = pool.list_of(values), asked = List<u32>()
+  capacity = pool.capacity(list)
+  gone = pool.filter(edit list, value => {
+    asked.push(value)
+    is_kept
+  })
+
+  expect asked == values
+  if is_kept {
+    expect gone == 0 and pool.values(list) == values and pool.capacity(list) == capacity
+  } else {
+    expect gone == values.size and list.is_empty() and pool.used_bytes() == 0
+  }
+}
+
+test "a list that kept its block in a full pool only leaves it by getting shorter" {
+  var pool = Pool.new(max_bytes: 2 * 4096), list = pool.list_of(from_to(1, 16))
+  var neighbor = pool.list_of(from_to(1, 1024))
+  expect pool.filter(edit list, value => value <= 3) == 13
+  expect pool.values(list) == [1, 2, 3] and pool.capacity(list) == 16
+
+  pool.clear(edit neighbor)
+  _ = pool.list_of([7, 8, 9])  // Now there are free blocks of four.
+  pool.filter(edit list, _ => true)
+  expect pool.values(list) == [1, 2, 3] and pool.capacity(list) == 16
+
+  pool.filter(edit list, value => value != 2)
+  expect pool.values(list) == [1, 3] and pool.capacity(list) == 4
+}
