@@ -14,3 +14,8 @@ pub fn filter(edit values: [u32], keep: fn(u32) -> Bool) -> Size {
 
   kept
 }
+
+// Asks about each value once, first to last.
+pub fn rewrite(edit values: [u32], replacement: fn(u32) -> u32) {
+  for edit value in values { value = replacement(value) }
+}

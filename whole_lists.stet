@@ -15,3 +15,13 @@ pub fn Pool.filter(edit self, edit list: Handle, keep: fn(u32) -> Bool) -> ignor
   @truncate(edit list, kept)
   size - kept
 }
+
+// Replaces each entry by what the function gives for it, asking once for each, first to last. It
+// only needs a new block if a large value replaces a list's single small one.
+pub fn Pool.rewrite(edit self, edit list: Handle, replacement: fn(u32) -> u32) fails Full {
+  if @span_of(list) is some(span) {
+    in_place.rewrite(edit @region.words[span.start()..span.end()], replacement)
+  } else if list.word.content() is :single(value) {
+    @set(edit list, 0, replacement(value))
+  }
+}

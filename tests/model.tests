@@ -20,6 +20,7 @@ type Change =
   | split_into(Pick, Position)
   | join_from(Pick)
   | filter(u8)
+  | rewrite(u32)
 
 data Step { pick: Pick, change: Change }
 
@@ -88,6 +89,16 @@ fn Trial.apply(edit self, pick: Size, change: Change) {
       expect asked == @model[pick]
       @model[pick].retain(value => has_remainder(value, remainders))
       expect gone == size - @model[pick].size
+    }
+    :rewrite(bits) => {
+      var asked = List<u32>()
+      @pool.rewrite(edit @lists[pick], value => {
+        asked.push(value)
+        value ^ bits
+      })
+
+      expect asked == @model[pick]
+      @model[pick] = @model[pick].map(value => value ^ bits)
     }
   }
 }
@@ -184,7 +195,7 @@ fn random_step(edit rng: random.Rng) -> Step {
   value = u32(rng.below(1 << 32))
   position = u16(rng.below(1 << 16))
   other = rng.below(list_count)
-  change: Change = match rng.below(15) {
+  change: Change = match rng.below(16) {
     0..=2 => :append(value)
     3 => :extend(value, rng.below(20))
     4 => :insert(position, value)
@@ -195,7 +206,8 @@ fn random_step(edit rng: random.Rng) -> Step {
     11 => :clear
     12 => :split_into(other, position)
     13 => :join_from(other)
-    else => :filter(u8(rng.below(256)))
+    14 => :filter(u8(rng.below(256)))
+    else => :rewrite(value)
   }
 
   Step { pick: rng.below(list_count), change }

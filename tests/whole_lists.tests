@@ -1,5 +1,5 @@
 // Examples of the calls that change a whole list, as a user sees them.
-import listpool { Handle, Pool }
+import listpool { Full, Handle, Pool }
 
 // The first value that's too large for a handle.
 const large: u32 = 1 << 31
@@ -56,4 +56,27 @@ test "a list that kept its block in a full pool only leaves it by getting shorte
 
   pool.filter(edit list, value => value != 2)
   expect pool.values(list) == [1, 3] and pool.capacity(list) == 4
+}
+
+test "rewriting takes a block for a single large value, and keeps it for a small one" {
+  var pool = Pool.new(), list = pool.list_of([5])
+  pool.rewrite(edit list, value => value + 1)
+  expect pool.values(list) == [6] and pool.capacity(list) == 0
+
+  pool.rewrite(edit list, value => value + large)
+  expect pool.values(list) == [2_147_483_654] and pool.capacity(list) == 2
+
+  pool.rewrite(edit list, value => value - large)
+  expect pool.values(list) == [6] and pool.capacity(list) == 2
+}
+
+test "a rewrite that's refused asks once, and leaves the list as it was" {
+  var pool = Pool.new(max_bytes: 0), list = pool.list_of([5]), asked = List<u32>()
+  pool.rewrite(edit list, value => value + 1)
+  expect pool.rewrite(edit list, value => {
+    asked.push(value)
+    value + large
+  }) fails Full {}
+
+  expect asked == [6] and pool.values(list) == [6]
 }
