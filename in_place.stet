@@ -19,3 +19,15 @@ pub fn filter(edit values: [u32], keep: fn(u32) -> Bool) -> Size {
 pub fn rewrite(edit values: [u32], replacement: fn(u32) -> u32) {
   for edit value in values { value = replacement(value) }
 }
+
+pub fn drop_repeats(edit values: [u32]) -> Size {
+  var kept = 0
+  for at in 0..values.size {
+    if kept == 0 or values[at] != values[kept - 1] {
+      values[kept] = values[at]
+      kept += 1
+    }
+  }
+
+  kept
+}

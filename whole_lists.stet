@@ -25,3 +25,17 @@ pub fn Pool.rewrite(edit self, edit list: Handle, replacement: fn(u32) -> u32) f
     @set(edit list, 0, replacement(value))
   }
 }
+
+// Puts the entries in ascending order.
+pub fn Pool.sort(edit self, edit list: Handle) {
+  span = @span_of(list) else return
+  @region.words[span.start()..span.end()].sort()
+}
+
+// Keeps one of each run of equal neighbors, and returns how many entries went.
+pub fn Pool.drop_repeats(edit self, edit list: Handle) -> ignorable Size {
+  span = @span_of(list) else return 0
+  kept = in_place.drop_repeats(edit @region.words[span.start()..span.end()])
+  @truncate(edit list, kept)
+  span.length() - kept
+}

@@ -20,7 +20,9 @@ type Change =
   | split_into(Pick, Position)
   | join_from(Pick)
   | filter(u8)
-  | rewrite(u32)
+  | rewrite(u32, u32)
+  | sort
+  | drop_repeats
 
 data Step { pick: Pick, change: Change }
 
@@ -90,15 +92,24 @@ fn Trial.apply(edit self, pick: Size, change: Change) {
       @model[pick].retain(value => has_remainder(value, remainders))
       expect gone == size - @model[pick].size
     }
-    :rewrite(bits) => {
+    :rewrite(kept_bits, flipped_bits) => {
       var asked = List<u32>()
       @pool.rewrite(edit @lists[pick], value => {
         asked.push(value)
-        value ^ bits
+        (value & kept_bits) ^ flipped_bits
       })
 
       expect asked == @model[pick]
-      @model[pick] = @model[pick].map(value => value ^ bits)
+      @model[pick] = @model[pick].map(value => (value & kept_bits) ^ flipped_bits)
+    }
+    :sort => {
+      @pool.sort(edit @lists[pick])
+      @model[pick].sort()
+    }
+    :drop_repeats => {
+      gone = @pool.drop_repeats(edit @lists[pick])
+      @model[pick].dedup()
+      expect gone == size - @model[pick].size
     }
   }
 }
@@ -195,7 +206,7 @@ fn random_step(edit rng: random.Rng) -> Step {
   value = u32(rng.below(1 << 32))
   position = u16(rng.below(1 << 16))
   other = rng.below(list_count)
-  change: Change = match rng.below(16) {
+  change: Change = match rng.below(18) {
     0..=2 => :append(value)
     3 => :extend(value, rng.below(20))
     4 => :insert(position, value)
@@ -207,7 +218,9 @@ fn random_step(edit rng: random.Rng) -> Step {
     12 => :split_into(other, position)
     13 => :join_from(other)
     14 => :filter(u8(rng.below(256)))
-    else => :rewrite(value)
+    15 => :rewrite(if rng.below(2) == 0 { u32.max_value() } else { 6 }, value)  // 6 makes repeats.
+    16 => :sort
+    else => :drop_repeats
   }
 
   Step { pick: rng.below(list_count), change }

@@ -80,3 +80,23 @@ test "a rewrite that's refused asks once, and leaves the list as it was" {
 
   expect asked == [6] and pool.values(list) == [6]
 }
+
+test "sorting and then dropping repeats makes a set, with large values last" {
+  var pool = Pool.new(), list = pool.list_of([5, 4_294_967_295, 3, 5, large, 0, 3])
+  pool.sort(edit list)
+  expect pool.values(list) == [0, 3, 3, 5, 5, large, 4_294_967_295]
+
+  expect pool.drop_repeats(edit list) == 2
+  expect pool.values(list) == [0, 3, 5, large, 4_294_967_295] and pool.capacity(list) == 8
+}
+
+test "only repeats that are neighbors are dropped" {
+  var pool = Pool.new(), list = pool.list_of([7, 7, 1, 7])
+  expect pool.drop_repeats(edit list) == 1 and pool.values(list) == [7, 1, 7]
+}
+
+test "a list of one repeated value shrinks to the smallest block" {
+  var pool = Pool.new(), list = pool.list_of(List.filled(8, u32(9)))
+  expect pool.drop_repeats(edit list) == 7
+  expect pool.values(list) == [9] and pool.capacity(list) == 2
+}
