@@ -31,3 +31,12 @@ pub fn drop_repeats(edit values: [u32]) -> Size {
 
   kept
 }
+
+// The list is the first `size` of these, and the rest are room for it to grow into.
+pub fn replace_range(edit room: [u32], size: Size, from: Size, to: Size, values: [u32]) {
+  end = from + values.size
+
+  // The later entries aren't touched unless they have to shift.
+  if end != to { room.copy_items(to, end, size - to) }
+  room[from..end].copy_from(values)
+}

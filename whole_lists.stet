@@ -39,3 +39,23 @@ pub fn Pool.drop_repeats(edit self, edit list: Handle) -> ignorable Size {
   @truncate(edit list, kept)
   span.length() - kept
 }
+
+// Puts any number of values in place of the entries from `from` up to, but not including, `to`.
+pub fn Pool.replace_range(edit self, edit list: Handle, from: Int, to: Int, values: [u32])
+    fails Full {
+  require 0 <= from <= to <= @values(list).size
+
+  size = @values(list).size
+  if @span_of(list) is none and to - from == size {
+    list = @list_of(values)
+    return
+  }
+
+  length = size - (to - from) + values.size
+  if length > size { _ = @lengthen(edit list, length - size) }
+
+  // If it still has no block, then nothing was put beside its single value.
+  span = @span_of(list) else return
+  in_place.replace_range(edit @region.words[span.start()..span.end()], size, from, to, values)
+  @truncate(edit list, length)
+}

@@ -23,6 +23,7 @@ type Change =
   | rewrite(u32, u32)
   | sort
   | drop_repeats
+  | replace_range(Position, Position, u32, Count)
 
 data Step { pick: Pick, change: Change }
 
@@ -110,6 +111,13 @@ fn Trial.apply(edit self, pick: Size, change: Change) {
       gone = @pool.drop_repeats(edit @lists[pick])
       @model[pick].dedup()
       expect gone == size - @model[pick].size
+    }
+    :replace_range(position, width, first, count) => {
+      from = position % (size + 1)
+      to = from + width % (size - from + 1)
+      values = List.filled_by(count, i => first +% u32(i))
+      @pool.replace_range(edit @lists[pick], from, to, values)
+      @model[pick] = @model[pick][..from] + values + @model[pick][to..]
     }
   }
 }
@@ -206,7 +214,7 @@ fn random_step(edit rng: random.Rng) -> Step {
   value = u32(rng.below(1 << 32))
   position = u16(rng.below(1 << 16))
   other = rng.below(list_count)
-  change: Change = match rng.below(18) {
+  change: Change = match rng.below(19) {
     0..=2 => :append(value)
     3 => :extend(value, rng.below(20))
     4 => :insert(position, value)
@@ -220,7 +228,8 @@ fn random_step(edit rng: random.Rng) -> Step {
     14 => :filter(u8(rng.below(256)))
     15 => :rewrite(if rng.below(2) == 0 { u32.max_value() } else { 6 }, value)  // 6 makes repeats.
     16 => :sort
-    else => :drop_repeats
+    17 => :drop_repeats
+    else => :replace_range(position, u16(rng.below(1 << 16)), value, rng.below(6))
   }
 
   Step { pick: rng.below(list_count), change }

@@ -1,5 +1,7 @@
 // Examples of the calls that change a whole list, as a user sees them.
 import listpool { Full, Handle, Pool }
+import sim
+import tasks
 
 // The first value that's too large for a handle.
 const large: u32 = 1 << 31
@@ -99,4 +101,55 @@ test "a list of one repeated value shrinks to the smallest block" {
   var pool = Pool.new(), list = pool.list_of(List.filled(8, u32(9)))
   expect pool.drop_repeats(edit list) == 7
   expect pool.values(list) == [9] and pool.capacity(list) == 2
+}
+
+test "replacing a range grows and shrinks the list by its result" {
+  var pool = Pool.new(), list = pool.list_of([1, 2, 3, 4])
+  pool.replace_range(edit list, 1, 3, [7, 8, 9])
+  expect pool.values(list) == [1, 7, 8, 9, 4] and pool.capacity(list) == 8
+
+  pool.replace_range(edit list, 0, 4, [])
+  expect pool.values(list) == [4] and pool.capacity(list) == 2
+}
+
+test "an empty list that's given one small value takes no block" {
+  var pool = Pool.new(max_bytes: 0), list = Handle.empty()
+  pool.replace_range(edit list, 0, 0, [3])
+  expect pool.values(list) == [3] and pool.capacity(list) == 0
+}
+
+test "any range can be replaced by any number of values" {
+  had = from_to(1, each(0..=5))
+  from = each(0..=had.size)
+  to = each(from..=had.size)
+  values: List<u32> = each([], [7], [large], [7, 8], from_to(7, 15))
+  var pool = Pool.new(), list = pool.list_of(had)
+  pool.replace_range(edit list, from, to, values)
+
+  wanted = had[..from] + values + had[to..]
+  expect pool.values(list) == wanted and pool.used_bytes() == 4 * pool.capacity(list)
+  takes_none = wanted.is_empty() or (had.size <= 1 and wanted.size == 1 and wanted[0] < large)
+  expect (pool.capacity(list) == 0) == takes_none
+}
+
+test "a full pool only refuses a replacement that outgrows the list's block" {
+  var pool = Pool.new(max_bytes: 4096), list = pool.list_of(from_to(1, 7))
+  pool.replace_range(edit list, 0, 7, from_to(11, 18))
+  expect pool.replace_range(edit list, 2, 3, [1, 2]) fails Full {}
+  expect pool.values(list) == from_to(11, 18)
+
+  pool.replace_range(edit list, 0, 8, [1, 2])
+  expect pool.values(list) == [1, 2] and pool.capacity(list) == 8
+}
+
+test "a range that's backward or outside the list panics" {
+  sim.allow_panics(1)
+  (from, to) = each((1, 0), (0, 2), (2, 2), (-1, 0))
+  has_block = each(true, false)
+  expect tasks.isolated(() => {
+    var pool = Pool.new()
+    var list = pool.list_of(if has_block { from_to(4, 5) } else { from_to(4, 4) })
+    pool.truncate(edit list, 1)
+    pool.replace_range(edit list, from, to, [])
+  }) fails tasks.StopReport { .. }
 }
