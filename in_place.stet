@@ -40,3 +40,28 @@ pub fn replace_range(edit room: [u32], size: Size, from: Size, to: Size, values:
   if end != to { room.copy_items(to, end, size - to) }
   room[from..end].copy_from(values)
 }
+
+// Whether the values are strictly ascending.
+pub fn is_set(values: [u32]) -> Bool {
+  for at in 1..values.size {
+    if values[at - 1] >= values[at] { return false }
+  }
+
+  true
+}
+
+// Keeps either the values that `others` has, or those that it doesn't. Both are sets.
+pub fn filter_by(edit values: [u32], others: [u32], keeps_shared: Bool) -> Size {
+  var kept = 0, next = 0
+  for at in 0..values.size {
+    value = values[at]
+    while next < others.size and others[next] < value { next += 1 }
+    is_shared = next < others.size and others[next] == value
+    if is_shared == keeps_shared {
+      values[kept] = value
+      kept += 1
+    }
+  }
+
+  kept
+}

@@ -59,3 +59,52 @@ pub fn Pool.replace_range(edit self, edit list: Handle, from: Int, to: Int, valu
   in_place.replace_range(edit @region.words[span.start()..span.end()], size, from, to, values)
   @truncate(edit list, length)
 }
+
+// Keeps the entries that `other` has too, and returns whether the list changed.
+pub fn Pool.intersection(edit self, edit list: Handle, other: Handle) -> ignorable Bool {
+  require is_set(@values(list)), is_set(@values(other))
+
+  @filter_by(edit list, other, keeps_shared: true)
+}
+
+// Keeps the entries that `other` doesn't have, and returns whether the list changed.
+pub fn Pool.difference(edit self, edit list: Handle, other: Handle) -> ignorable Bool {
+  require is_set(@values(list)), is_set(@values(other))
+
+  @filter_by(edit list, other, keeps_shared: false)
+}
+
+// Keeps either the entries that `other` has or those that it doesn't, and returns whether any went.
+fn Pool.filter_by(edit self, edit list: Handle, other: Handle, keeps_shared: Bool) -> Bool {
+  size = @values(list).size
+  kept = if @span_of(list) is some(span) {
+    @edit_beside(span, other, (edit values, others) => {
+      in_place.filter_by(edit values, others, keeps_shared)
+    })
+  } else {
+    list.word.own_values().count(value => @values(other).has(value) == keeps_shared)
+  }
+
+  @truncate(edit list, kept)
+  kept < size
+}
+
+// Lends one list's entries to change and another's to read. The region is split between the two,
+// since otherwise the compiler would copy the second.
+inline fn Pool.edit_beside<R: Owned>(
+  edit self,
+  span: Span,
+  other: Handle,
+  change: fn(edit [u32], [u32]) -> R,
+) -> R {
+  source = @span_of(other)
+    else return change(edit @region.words[span.start()..span.end()], other.word.own_values())
+
+  @region.words.edit_split(max(span.start(), source.start()), (edit front, edit back) => {
+    if source.start() < span.start() {
+      change(edit back[..span.length()], front[source.start()..source.end()])
+    } else {
+      change(edit front[span.start()..span.end()], back[..source.length()])
+    }
+  })
+}

@@ -24,6 +24,9 @@ type Change =
   | sort
   | drop_repeats
   | replace_range(Position, Position, u32, Count)
+  | combine(SetCall, Pick)
+
+type SetCall = intersection | difference
 
 data Step { pick: Pick, change: Change }
 
@@ -119,7 +122,28 @@ fn Trial.apply(edit self, pick: Size, change: Change) {
       @pool.replace_range(edit @lists[pick], from, to, values)
       @model[pick] = @model[pick][..from] + values + @model[pick][to..]
     }
+    :combine(call, other) => if other != pick and is_set(@model[pick]) and is_set(@model[other]) {
+      @combine(call, pick, other)
+    }
   }
+}
+
+fn is_set(values: [u32]) -> Bool { values.is_sorted() and Set.of(values).size == values.size }
+
+fn Trial.combine(edit self, call: SetCall, pick: Size, other: Size) {
+  has_changed = @lists.edit_two(pick, other, (edit list, edit rest) => match call {
+    :intersection => @pool.intersection(edit list, rest)
+    :difference => @pool.difference(edit list, rest)
+  })
+
+  (first, second) = (Set.of(@model[pick]), Set.of(@model[other]))
+  wanted = match call {
+    :intersection => first.intersection(second)
+    :difference => first.difference(second)
+  }
+
+  expect has_changed == (wanted != first)
+  @model[pick] = wanted.keys().sorted()
 }
 
 // Returns false if the pool refused the change.
@@ -214,7 +238,7 @@ fn random_step(edit rng: random.Rng) -> Step {
   value = u32(rng.below(1 << 32))
   position = u16(rng.below(1 << 16))
   other = rng.below(list_count)
-  change: Change = match rng.below(19) {
+  change: Change = match rng.below(21) {
     0..=2 => :append(value)
     3 => :extend(value, rng.below(20))
     4 => :insert(position, value)
@@ -229,7 +253,8 @@ fn random_step(edit rng: random.Rng) -> Step {
     15 => :rewrite(if rng.below(2) == 0 { u32.max_value() } else { 6 }, value)  // 6 makes repeats.
     16 => :sort
     17 => :drop_repeats
-    else => :replace_range(position, u16(rng.below(1 << 16)), value, rng.below(6))
+    18 => :replace_range(position, u16(rng.below(1 << 16)), value, rng.below(6))
+    else => :combine(SetCall.all[rng.below(SetCall.all.size)], other)
   }
 
   Step { pick: rng.below(list_count), change }
@@ -245,6 +270,30 @@ test "a long run agrees with plain lists, with and without enough room" (seed: u
   }
 
   expect refusals > 0
+  roomy.check_freeze()
+  cramped.check_freeze()
+}
+
+// Most lists in the other tests aren't sets, or have no value in common.
+test "calls on sets that overlap agree with plain sets, with and without enough room" (seed: u32) {
+  var rng = random.new(seed)
+  var roomy = Trial.new(listpool.max_region_bytes), cramped = Trial.new(2 * 4096)
+  range = 2 << rng.below(6)
+  lowest = (1 << 31) - rng.below(range)
+  for _ in 0..200 {
+    pick = rng.below(list_count)
+    changes: List<Change> = if rng.below(3) == 0 {
+      [:extend(u32(lowest + rng.below(range)), rng.below(range / 2 + 1)), :sort, :drop_repeats]
+    } else {
+      [:combine(SetCall.all[rng.below(SetCall.all.size)], rng.below(list_count))]
+    }
+
+    for change in changes {
+      roomy.run_with_room(Step { pick, change })
+      _ = cramped.run(Step { pick, change })
+    }
+  }
+
   roomy.check_freeze()
   cramped.check_freeze()
 }

@@ -153,3 +153,38 @@ test "a range that's backward or outside the list panics" {
     pool.replace_range(edit list, from, to, [])
   }) fails tasks.StopReport { .. }
 }
+
+type SetCall = intersection | difference
+
+fn combine(edit pool: Pool, call: SetCall, edit list: Handle, other: Handle) -> Bool {
+  match call {
+    :intersection => pool.intersection(edit list, other)
+    :difference => pool.difference(edit list, other)
+  }
+}
+
+test "a call on two sets reports a change the first time, and leaves the other set alone" {
+  (call, wanted, capacity): (SetCall, List<u32>, Int) =
+    each((:intersection, [3, 7], 4), (:difference, [1, 5], 4))
+
+  var pool = Pool.new(), list = pool.list_of([1, 3, 5, 7])
+  other = pool.list_of([3, 4, 7, 9])
+  for is_first in [true, false] {
+    expect combine(edit pool, call, edit list, other) == is_first
+    expect pool.values(list) == wanted and pool.capacity(list) == capacity
+    expect pool.values(other) == [3, 4, 7, 9]
+  }
+}
+
+test "a call on two sets panics if either isn't one, even if the other is empty" {
+  sim.allow_panics(1)
+  call = each(SetCall.all)
+  bad: List<u32> = each([1, 1], [2, 1], [1, 2, 9, 9])
+  good: List<u32> = each([], [1], [1, 3, 5, 7])
+  (values, others) = each((bad, good), (good, bad))
+  expect tasks.isolated(() => {
+    var pool = Pool.new(), list = pool.list_of(values)
+    other = pool.list_of(others)
+    _ = combine(edit pool, call, edit list, other)
+  }) fails tasks.StopReport { .. }
+}
