@@ -65,3 +65,34 @@ pub fn filter_by(edit values: [u32], others: [u32], keeps_shared: Bool) -> Size 
 
   kept
 }
+
+// Returns how many different values two sets have between them.
+pub fn union_size(values: [u32], others: [u32]) -> Size {
+  var left = values.size, others_left = others.size, counted = 0
+  while left > 0 and others_left > 0 {
+    (value, other) = (values[left - 1], others[others_left - 1])
+    if value >= other { left -= 1 }
+    if other >= value { others_left -= 1 }
+    counted += 1
+  }
+
+  counted + left + others_left
+}
+
+// Adds `others` to the set that's the first `size` of `room`, which their union has to fill
+// exactly. It works from the end, so that no value is overwritten before it's read.
+pub fn merge(edit room: [u32], size: Size, others: [u32]) {
+  var left = size, others_left = others.size, place = room.size
+  while others_left > 0 {
+    other = others[others_left - 1]
+    place -= 1
+    if left > 0 and room[left - 1] >= other {
+      left -= 1
+      if room[left] == other { others_left -= 1 }
+      room[place] = room[left]
+    } else {
+      others_left -= 1
+      room[place] = other
+    }
+  }
+}

@@ -203,6 +203,24 @@ test "appending and removing by turns moves a list at most once, from any size a
   }
 }
 
+test "a call that changes nothing doesn't move a list, even out of a block that's too large" {
+  var pool = Pool.new(max_bytes: 2 * 4096), list = pool.list_of(numbers(16))
+  var neighbor = pool.list_of(numbers(1024))
+  pool.truncate(edit list, 3)
+  pool.clear(edit neighbor)
+  (same, apart) = (pool.list_of(numbers(3)), pool.list_of([1, 2, 3]))
+  start = pool.start_of(list)
+
+  expect not pool.union(edit list, same) and not pool.intersection(edit list, same)
+  expect not pool.difference(edit list, apart)
+  expect pool.filter(edit list, _ => true) == 0 and pool.drop_repeats(edit list) == 0
+  pool.rewrite(edit list, value => value)
+  pool.sort(edit list)
+  pool.replace_range(edit list, 0, 3, numbers(3))
+  expect pool.values(list) == numbers(3)
+  expect pool.start_of(list) == start and pool.capacity(list) == 16
+}
+
 test "an entry can be inserted and removed at any position" {
   size = each(0..=18)
   at = each(0..=size)

@@ -60,14 +60,35 @@ pub fn Pool.replace_range(edit self, edit list: Handle, from: Int, to: Int, valu
   @truncate(edit list, length)
 }
 
-// Keeps the entries that `other` has too, and returns whether the list changed.
+// Adds the entries of `other` that the list lacks, and returns whether it changed. Both lists have
+// to be sets, which means strictly ascending, and so is the result.
+pub fn Pool.union(edit self, edit list: Handle, other: Handle) -> ignorable Bool fails Full {
+  require is_set(@values(list)), is_set(@values(other))
+
+  size = @values(list).size
+  length = in_place.union_size(@values(list), @values(other))
+  if length == size { return false }
+
+  if list.is_empty() and Word.holding(@values(other)) is some(word) {
+    list.word = word
+    return true
+  }
+
+  _ = @lengthen(edit list, length - size)
+  span = @span_of(list) else panic("a list that was lengthened has a block")
+  @edit_beside(span, other, (edit room, others) => in_place.merge(edit room, size, others))
+  true
+}
+
+// Keeps the entries that `other` has too, and returns whether the list changed. Both have to be
+// sets.
 pub fn Pool.intersection(edit self, edit list: Handle, other: Handle) -> ignorable Bool {
   require is_set(@values(list)), is_set(@values(other))
 
   @filter_by(edit list, other, keeps_shared: true)
 }
 
-// Keeps the entries that `other` doesn't have, and returns whether the list changed.
+// Keeps the entries that `other` lacks, and returns whether the list changed. Both have to be sets.
 pub fn Pool.difference(edit self, edit list: Handle, other: Handle) -> ignorable Bool {
   require is_set(@values(list)), is_set(@values(other))
 

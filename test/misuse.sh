@@ -38,3 +38,6 @@ refused use-after-move 'var other_pool = pool
 
 refused type-mismatch '(frozen, _) = pool.freeze([])
   Console.print("{frozen.values(list)}")'
+
+# Nor may one that combines a list with itself, which would read entries as they're overwritten.
+refused edit-overlap 'pool.union(edit list, list)'

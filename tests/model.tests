@@ -26,7 +26,7 @@ type Change =
   | replace_range(Position, Position, u32, Count)
   | combine(SetCall, Pick)
 
-type SetCall = intersection | difference
+type SetCall = union | intersection | difference
 
 data Step { pick: Pick, change: Change }
 
@@ -132,12 +132,14 @@ fn is_set(values: [u32]) -> Bool { values.is_sorted() and Set.of(values).size ==
 
 fn Trial.combine(edit self, call: SetCall, pick: Size, other: Size) {
   has_changed = @lists.edit_two(pick, other, (edit list, edit rest) => match call {
+    :union => @pool.union(edit list, rest)
     :intersection => @pool.intersection(edit list, rest)
     :difference => @pool.difference(edit list, rest)
   })
 
   (first, second) = (Set.of(@model[pick]), Set.of(@model[other]))
   wanted = match call {
+    :union => first.union(second)
     :intersection => first.intersection(second)
     :difference => first.difference(second)
   }

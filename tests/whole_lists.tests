@@ -154,10 +154,11 @@ test "a range that's backward or outside the list panics" {
   }) fails tasks.StopReport { .. }
 }
 
-type SetCall = intersection | difference
+type SetCall = union | intersection | difference
 
 fn combine(edit pool: Pool, call: SetCall, edit list: Handle, other: Handle) -> Bool {
   match call {
+    :union => pool.union(edit list, other)
     :intersection => pool.intersection(edit list, other)
     :difference => pool.difference(edit list, other)
   }
@@ -165,7 +166,7 @@ fn combine(edit pool: Pool, call: SetCall, edit list: Handle, other: Handle) -> 
 
 test "a call on two sets reports a change the first time, and leaves the other set alone" {
   (call, wanted, capacity): (SetCall, List<u32>, Int) =
-    each((:intersection, [3, 7], 4), (:difference, [1, 5], 4))
+    each((:union, [1, 3, 4, 5, 7, 9], 8), (:intersection, [3, 7], 4), (:difference, [1, 5], 4))
 
   var pool = Pool.new(), list = pool.list_of([1, 3, 5, 7])
   other = pool.list_of([3, 4, 7, 9])
@@ -187,4 +188,30 @@ test "a call on two sets panics if either isn't one, even if the other is empty"
     other = pool.list_of(others)
     _ = combine(edit pool, call, edit list, other)
   }) fails tasks.StopReport { .. }
+}
+
+test "a union that's a single value only takes a block if that's large" {
+  value = each(7, large)
+  var pool = Pool.new(), list = Handle.empty(), other = pool.list_of([value, value + 1])
+  pool.pop(edit other)
+  expect pool.union(edit list, other) and pool.values(list) == [value]
+  expect pool.capacity(list) == if value < large { 0 } else { 2 }
+  expect pool.values(other) == [value] and pool.capacity(other) == 2
+}
+
+test "a full pool only refuses a union whose result outgrows the list's block" {
+  var pool = Pool.new(max_bytes: 4096), a = pool.list_of(from_to(1, 8))
+  b = pool.list_of([2, 4, 6, 8, 9])
+  var c = pool.list_of(from_to(1, 5))
+  expect not pool.union(edit a, c)
+
+  expect pool.union(edit a, b) fails Full {}
+  expect pool.values(a) == from_to(1, 8) and pool.values(b) == [2, 4, 6, 8, 9]
+  expect pool.values(c) == from_to(1, 5)
+
+  expect pool.union(edit c, b)
+  expect pool.values(c) == [1, 2, 3, 4, 5, 6, 8, 9] and pool.capacity(c) == 8
+
+  expect pool.filter(edit a, value => value == 1) == 7
+  expect pool.values(a) == [1] and pool.capacity(a) == 8
 }
