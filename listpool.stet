@@ -11,7 +11,7 @@ part freezing, promises, whole_lists, proofs/freezing
 
 import parallel
 import ./handle_word { Word, all_ones_if }
-import ./in_place { is_set }
+import ./in_place
 import ./packed_region { PackedRegion }
 import ./region { Block, Loans, Region }
 import ./size_class { Length }

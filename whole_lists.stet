@@ -63,8 +63,7 @@ pub fn Pool.replace_range(edit self, edit list: Handle, from: Int, to: Int, valu
 // Adds the entries of `other` that the list lacks, and returns whether it changed. Both lists have
 // to be sets, which means strictly ascending, and so is the result.
 pub fn Pool.union(edit self, edit list: Handle, other: Handle) -> ignorable Bool fails Full {
-  require is_set(@values(list)), is_set(@values(other))
-
+  @check_sets(list, other)
   size = @values(list).size
   length = in_place.union_size(@values(list), @values(other))
   if length == size { return false }
@@ -83,20 +82,17 @@ pub fn Pool.union(edit self, edit list: Handle, other: Handle) -> ignorable Bool
 // Keeps the entries that `other` has too, and returns whether the list changed. Both have to be
 // sets.
 pub fn Pool.intersection(edit self, edit list: Handle, other: Handle) -> ignorable Bool {
-  require is_set(@values(list)), is_set(@values(other))
-
   @filter_by(edit list, other, keeps_shared: true)
 }
 
 // Keeps the entries that `other` lacks, and returns whether the list changed. Both have to be sets.
 pub fn Pool.difference(edit self, edit list: Handle, other: Handle) -> ignorable Bool {
-  require is_set(@values(list)), is_set(@values(other))
-
   @filter_by(edit list, other, keeps_shared: false)
 }
 
 // Keeps either the entries that `other` has or those that it doesn't, and returns whether any went.
 fn Pool.filter_by(edit self, edit list: Handle, other: Handle, keeps_shared: Bool) -> Bool {
+  @check_sets(list, other)
   size = @values(list).size
   kept = if @span_of(list) is some(span) {
     @edit_beside(span, other, (edit values, others) => {
@@ -108,6 +104,13 @@ fn Pool.filter_by(edit self, edit list: Handle, other: Handle, keeps_shared: Boo
 
   @truncate(edit list, kept)
   kept < size
+}
+
+// This isn't a `require`, or every caller would be warned that testing it takes a loop.
+fn Pool.check_sets(self, list: Handle, other: Handle) {
+  if not in_place.is_set(@values(list)) or not in_place.is_set(@values(other)) {
+    panic("a list that has to be a set isn't strictly ascending")
+  }
 }
 
 // Lends one list's entries to change and another's to read. The region is split between the two,
