@@ -33,6 +33,12 @@ demo/main.stet also removes, splits and joins. Build and run it with `stet build
 | `pool.truncate(edit list, size)`, `pool.clear(edit list)` | Cuts a list down |
 | `pool.split(edit list, at)` | Returns a new list with the entries from `at` on |
 | `pool.join(edit list, edit other)` | Moves all of `other` to the end of `list`. For two handles in one List, use `edit_two`, as the demo does |
+| `pool.filter(edit list, value => …)` | Keeps the entries that pass your test, in order, and returns how many went |
+| `pool.rewrite(edit list, value => …)` | Replaces each entry by what your function gives for it |
+| `pool.sort(edit list)` | Puts the entries in ascending order |
+| `pool.drop_repeats(edit list)` | Keeps one of each run of equal neighbors, and returns how many went |
+| `pool.replace_range(edit list, from, to, values)` | Puts any number of values in place of the entries from `from` up to, but not including, `to` |
+| `pool.union(edit list, other)`, `pool.intersection(edit list, other)`, `pool.difference(edit list, other)` | Changes a set by another, which stays as it is, and returns whether it changed |
 | `list.is_empty()`, `list.take()` | Tests a handle, or moves it out of a field and leaves an empty one |
 | `pool.capacity(list)`, `pool.used_bytes()`, `pool.region_bytes()` | Reports the room in a list's block, the size of all lists' blocks, and the size of the region |
 | `pool.freeze(lists)` | Ends the pool. Returns a read-only one, which has `values` and `region_bytes`, and the lists' new handles in the same order |
@@ -40,11 +46,48 @@ demo/main.stet also removes, splits and joins. Build and run it with `stet build
 - **A call updates the handle in place.** Handles can't be copied, so a program that would use a stale one doesn't build. To duplicate a list, write `pool.list_of(copy pool.values(list))`. You need the same `copy` to change the pool while you loop over one of its lists.
 - **Use a handle only with its own pool.** Four bytes leave no room to check that, and with another pool it can panic, or read or overwrite other lists.
 - **Clear a list before you drop its handle,** or its block stays in use until the freeze. `freeze` keeps only the lists that you pass to it.
-- **A call that needs more room than the pool has fails with `Full`,** and changes no list. It first tries the pages that other lists have freed, so a pool whose lists are all cleared takes any list that a new one would. `remove`, `pop`, `truncate`, `clear` and `freeze` never fail. A position outside the list panics.
+- **A call that needs more room than the pool has fails with `Full`,** and changes no list. It first tries the pages that other lists have freed, so a pool whose lists are all cleared takes any list that a new one would. `remove`, `pop`, `truncate`, `clear`, `filter`, `sort`, `drop_repeats`, `intersection`, `difference` and `freeze` never fail. A position outside the list panics, and so does a backward range.
+- **`filter` and `rewrite` ask your function once for each entry,** first to last. It can change your own variables, but it can't fail or use the pool.
+- **A set is a list that's strictly ascending.** `union`, `intersection` and `difference` panic if either list isn't one. `sort` and then `drop_repeats` make one.
 - **Handles set two limits:** a region of just under 8 GiB, and 2^30 entries in one list. A list that moves needs both blocks at once, so one that grows by `append` can stop at 2^29.
+
+### A dataflow pass
+This runs until nothing changes. All of its handles are in one collection, so it takes them out two at a time with `edit_two`:
+
+```stet
+// Each node's set takes in those of the nodes that lead to it, until none changes.
+fn propagate(edit pool: Pool, edit sets: [Handle], edges: [(Int, Int)]) {
+  var has_changed = true
+  while has_changed {
+    has_changed = false
+    for (from, to) in edges {
+      if from == to { continue }  // A set has nothing to add to itself, and edit_two would panic.
+      sets.edit_two(to, from, (edit target, edit source) => {
+        if pool.union(edit target, source) { has_changed = true }
+      })
+    }
+  }
+}
+```
+
+### Getting out of a wasteful pool
+A region never shrinks, and a list that was cut down in a full pool may still have its large block. The way out is to copy the lists into a new pool, where each gets the smallest block that holds it. **Both pools are in memory meanwhile.** Pass every list that you still need, since the old handles don't work with the new pool.
+
+```stet
+// Nothing is replaced until every list is copied, so a refusal leaves the old pool intact.
+fn compact(edit pool: Pool, edit lists: List<Handle>, max_bytes: listpool.ByteLimit) {
+  var fresh = Pool.new(max_bytes)
+  lists = lists.map(list => fresh.list_of(pool.values(list)))
+  pool = fresh
+}
+```
+
+demo/dataflow.stet runs both of these.
 
 ## Memory and speed
 A list moves to a larger block when it outgrows its own, and to a smaller one only when it's down to a quarter full. A freed block is reused by lists of the same size class, and a page whose blocks are all free can go to another class. Blocks of several pages, which lists of over 1,024 entries have, are only broken up or made from free pages once the region can't grow. Until then, each of those classes keeps all that it ever needed. The region never shrinks until it's frozen.
+
+A call on a whole list moves it at most once, and only the result's length decides where. So a union of sets that mostly overlap needs no more room than its result, and a call that leaves the length as it was leaves the list in its block. These calls take time in proportion to the entries involved and make no temporary copy, except for `sort`, which takes n log n time at worst and may use as much memory again as the list, outside the region. A call on two sets reads all of both, to check that they're sets.
 
 At its limit, a pool is slower to find a block for another class. That may take a search of all the free pages, which averaged 0.2 ms a call on the worst load that was tried on 1 GiB.
 
