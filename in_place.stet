@@ -3,8 +3,14 @@
 
 // Asks about each value once, first to last.
 pub fn filter(edit values: [u32], keep: fn(u32) -> Bool) -> Size {
+  claim result <= values.size
+  claim values[..result] == (old values).filter(keep)
+
   var kept = 0
   for at in 0..values.size {
+    // So the test is asked about the values that the list had.
+    invariant values[at..] == (old values)[at..]
+
     value = values[at]
     if keep(value) {
       values[kept] = value
@@ -17,12 +23,19 @@ pub fn filter(edit values: [u32], keep: fn(u32) -> Bool) -> Size {
 
 // Asks about each value once, first to last.
 pub fn rewrite(edit values: [u32], replacement: fn(u32) -> u32) {
+  claim values == (old values).map(replacement)
+
   for edit value in values { value = replacement(value) }
 }
 
 pub fn drop_repeats(edit values: [u32]) -> Size {
+  claim result <= values.size and values[..result] == (old values).deduped()
+
   var kept = 0
   for at in 0..values.size {
+    invariant kept <= at and values[..kept] == (old values)[..at].deduped()
+    invariant values[at..] == (old values)[at..]
+
     if kept == 0 or values[at] != values[kept - 1] {
       values[kept] = values[at]
       kept += 1
@@ -34,6 +47,12 @@ pub fn drop_repeats(edit values: [u32]) -> Size {
 
 // The list is the first `size` of these, and the rest are room for it to grow into.
 pub fn replace_range(edit room: [u32], size: Size, from: Size, to: Size, values: [u32]) {
+  spec length = size - (to - from) + values.size
+
+  claim if from <= to <= size <= room.size and length <= room.size {
+    room[..length] == (old room)[..from] + values + (old room)[to..size]
+  }
+
   end = from + values.size
 
   // The later entries aren't touched unless they have to shift.

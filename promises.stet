@@ -134,6 +134,15 @@ pub spec fn Pool.has_shrunk_to(
   @entries(now) == values and @has_changed_only(before, was, now) and @has_shrunk(before, was, now)
 }
 
+// What a call on a whole list promises, if it succeeds. Only the result decides the list's block.
+pub spec fn Pool.has_become(self, before: Pool, was: Handle, now: Handle, values: [u32]) -> Bool {
+  if values.size < before.entries(was).size {
+    @has_shrunk_to(before, was, now, values)
+  } else {
+    @has_grown_to(before, was, now, values)
+  }
+}
+
 // What a call that would have given a list these values promises, if it fails. Nothing has changed,
 // and the values needed a new block that the pool may have no room for.
 pub spec fn Pool.has_refused(self, before: Pool, was: Handle, now: Handle, values: [u32]) -> Bool {

@@ -60,6 +60,49 @@ pub fn moves_when_alternating(
   proof_only(moves)
 }
 
+// The claims on a filter's result are for a test that changes nothing. This one keeps a record, and
+// may answer differently for the same value.
+pub fn asked_by_filter(edit pool: Pool, edit list: Handle, answers: [Bool]) -> List<u32> {
+  spec had = (old pool).entries(old list)
+
+  proved require pool.owns(list)
+
+  claim result == had
+  claim pool.has_changed_only(old pool, old list, list)
+
+  var asked = List<u32>()
+  pool.filter(edit list, value => {
+    invariant asked.is_prefix_of((old pool).entries(old list))
+
+    asked.push(value)
+    answers[asked.size - 1]
+  })
+
+  asked
+}
+
+// The same, for a rewrite, even if it's refused.
+pub fn asked_by_rewrite(edit pool: Pool, edit list: Handle, answers: [u32]) -> List<u32> {
+  spec had = (old pool).entries(old list)
+
+  proved require pool.owns(list)
+
+  claim result == had
+  claim pool.has_changed_only(old pool, old list, list)
+
+  var asked = List<u32>()
+  pool.rewrite(edit list, value => {
+    invariant asked.is_prefix_of((old pool).entries(old list))
+
+    asked.push(value)
+    answers[asked.size - 1]
+  }) catch Full(_) {}
+
+  asked
+}
+
+// A filter's test is given by the values that pass it, and a rewrite's function by a table of the
+// values that it changes. Any function of a u32 can be given in that way.
 pub type Change =
   | append(u32)
   | extend(List<u32>)
@@ -69,6 +112,11 @@ pub type Change =
   | pop
   | truncate(Size)
   | clear
+  | filter(Set<u32>)
+  | rewrite(Map<u32, u32>)
+  | sort
+  | drop_repeats
+  | replace_range(Size, Size, List<u32>)
 
 // Lists are numbered in the order that they're made.
 pub type Call = list_of(List<u32>) | change(Size, Change) | split(Size, Size) | join(Size, Size)
@@ -128,6 +176,12 @@ spec fn after_change(values: [u32], change: Change) -> List<u32> {
     :pop if values.size > 0 => values[..values.size - 1]
     :truncate(size) if size < values.size => values[..size]
     :clear => []
+    :filter(passing) => values.filter(value => passing.has(value))
+    :rewrite(changed) => values.map(value => changed.get(value) else value)
+    :sort => values.sorted()
+    :drop_repeats => values.deduped()
+    :replace_range(from, to, more) if from <= to <= values.size =>
+      values[..from] + more + values[to..]
     else => values
   }
 }
@@ -215,5 +269,10 @@ fn make_change(edit pool: Pool, edit list: Handle, change: Change) fails Full {
     :pop => _ = pool.pop(edit list)
     :truncate(size) => pool.truncate(edit list, size)
     :clear => pool.clear(edit list)
+    :filter(passing) => _ = pool.filter(edit list, value => passing.has(value))
+    :rewrite(changed) => pool.rewrite(edit list, value => changed.get(value) else value)
+    :sort => pool.sort(edit list)
+    :drop_repeats => _ = pool.drop_repeats(edit list)
+    :replace_range(from, to, values) => pool.replace_range(edit list, from, to, values)
   }
 }

@@ -5,6 +5,16 @@ part of listpool
 // Keeps the entries that pass the test, in order, and returns how many went. It asks about each
 // entry once, first to last.
 pub fn Pool.filter(edit self, edit list: Handle, keep: fn(u32) -> Bool) -> ignorable Size {
+  spec had = (old self).entries(old list)
+
+  claim if (old self).owns(old list) {
+    @has_become(old self, old list, list, had.filter(keep))
+      and result == had.size - @entries(list).size
+  }
+
+  // This much also holds if the test changes variables of its own, so that no claim can call it.
+  claim if (old self).owns(old list) { @has_become(old self, old list, list, @entries(list)) }
+
   size = @values(list).size
   kept = if @span_of(list) is some(span) {
     in_place.filter(edit @region.words[span.start()..span.end()], keep)
@@ -19,6 +29,11 @@ pub fn Pool.filter(edit self, edit list: Handle, keep: fn(u32) -> Bool) -> ignor
 // Replaces each entry by what the function gives for it, asking once for each, first to last. It
 // only needs a new block if a large value replaces a list's single small one.
 pub fn Pool.rewrite(edit self, edit list: Handle, replacement: fn(u32) -> u32) fails Full {
+  spec wanted = (old self).entries(old list).map(replacement)
+
+  claim if (old self).owns(old list) and succeeds { @has_become(old self, old list, list, wanted) }
+  claim if (old self).owns(old list) and fails { @has_refused(old self, old list, list, wanted) }
+
   if @span_of(list) is some(span) {
     in_place.rewrite(edit @region.words[span.start()..span.end()], replacement)
   } else if list.word.content() is :single(value) {
@@ -28,12 +43,23 @@ pub fn Pool.rewrite(edit self, edit list: Handle, replacement: fn(u32) -> u32) f
 
 // Puts the entries in ascending order.
 pub fn Pool.sort(edit self, edit list: Handle) {
+  claim if (old self).owns(old list) {
+    @has_become(old self, old list, list, (old self).entries(old list).sorted())
+  }
+
   span = @span_of(list) else return
   @region.words[span.start()..span.end()].sort()
 }
 
 // Keeps one of each run of equal neighbors, and returns how many entries went.
 pub fn Pool.drop_repeats(edit self, edit list: Handle) -> ignorable Size {
+  spec had = (old self).entries(old list)
+
+  claim if (old self).owns(old list) {
+    @has_become(old self, old list, list, had.deduped())
+      and result == had.size - @entries(list).size
+  }
+
   span = @span_of(list) else return 0
   kept = in_place.drop_repeats(edit @region.words[span.start()..span.end()])
   @truncate(edit list, kept)
@@ -43,7 +69,17 @@ pub fn Pool.drop_repeats(edit self, edit list: Handle) -> ignorable Size {
 // Puts any number of values in place of the entries from `from` up to, but not including, `to`.
 pub fn Pool.replace_range(edit self, edit list: Handle, from: Int, to: Int, values: [u32])
     fails Full {
+  spec had = (old self).entries(old list)
+
   require 0 <= from <= to <= @values(list).size
+
+  claim if (old self).owns(old list) and succeeds {
+    @has_become(old self, old list, list, had[..from] + values + had[to..])
+  }
+
+  claim if (old self).owns(old list) and fails {
+    @has_refused(old self, old list, list, had[..from] + values + had[to..])
+  }
 
   size = @values(list).size
   if @span_of(list) is none and to - from == size {
