@@ -14,6 +14,7 @@ import ./handle_word { Word, all_ones_if }
 import ./in_place
 import ./packed_region { PackedRegion }
 import ./region { Block, Loans, Region }
+import ./sets
 import ./size_class { Length }
 
 // The most that a handle can address, which is 4 KiB short of 8 GiB.

@@ -25,6 +25,11 @@ pub spec fn Pool.are_apart(self, list: Handle, other: Handle) -> Bool {
   @block_of(list) is none or @block_of(list) != @block_of(other)
 }
 
+// Whether these are two of this pool's lists, and not the same one twice.
+pub spec fn Pool.owns_two(self, list: Handle, other: Handle) -> Bool {
+  @owns(list) and @owns(other) and @are_apart(list, other)
+}
+
 // A list's values in order, which is what `values` returns.
 pub spec fn Pool.entries(self, list: Handle) -> [u32] {
   match list.word.content() {
@@ -141,6 +146,25 @@ pub spec fn Pool.has_become(self, before: Pool, was: Handle, now: Handle, values
   } else {
     @has_grown_to(before, was, now, values)
   }
+}
+
+// What a call on two sets promises, if it succeeds. It only returns if both are sets, and it
+// reports a change just when the entries changed. If they didn't, the list is where it was.
+pub spec fn Pool.has_combined(
+  self,
+  before: Pool,
+  was: Handle,
+  now: Handle,
+  other: Handle,
+  values: [u32],
+  reports_change: Bool,
+) -> Bool {
+  @has_become(before, was, now, values)
+    and sets.is_set(before.entries(was))
+    and sets.is_set(before.entries(other))
+    and sets.is_set(values)
+    and reports_change == (values != before.entries(was))
+    and (reports_change or identical(now, was))
 }
 
 // What a call that would have given a list these values promises, if it fails. Nothing has changed,

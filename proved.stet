@@ -1,6 +1,7 @@
 // Laws about several calls, and about reading. This file is only here for its proofs, and users
 // can't import it.
 import ./listpool { ByteLimit, FrozenHandle, FrozenPool, Full, Handle, Pool }
+import ./sets
 
 // The pool's other claims are about calls that return. Reading one of its own lists always does.
 pub fn read_list(pool: Pool, list: Handle) -> (Size, Size) {
@@ -118,8 +119,15 @@ pub type Change =
   | drop_repeats
   | replace_range(Size, Size, List<u32>)
 
+pub type SetCall = union | intersection | difference
+
 // Lists are numbered in the order that they're made.
-pub type Call = list_of(List<u32>) | change(Size, Change) | split(Size, Size) | join(Size, Size)
+pub type Call =
+  | list_of(List<u32>)
+  | change(Size, Change)
+  | split(Size, Size)
+  | join(Size, Size)
+  | combine(Size, SetCall, Size)
 
 // Makes any calls on a new pool, and then freezes it. Before and after the freeze, each list reads
 // as a plain list does that was given the calls that weren't refused, and those calls leave the
@@ -162,6 +170,9 @@ spec fn after_call(plain: [List<u32>], call: Call) -> List<List<u32>> {
     :join(i, j) if i < plain.size and j < plain.size => {
       plain.with_item_at(i, plain[i] + plain[j]).with_item_at(j, [])
     }
+    :combine(i, set_call, j) if i < plain.size and j < plain.size => {
+      plain.with_item_at(i, after_set_call(plain[i], set_call, plain[j]))
+    }
     else => plain
   }
 }
@@ -183,6 +194,14 @@ spec fn after_change(values: [u32], change: Change) -> List<u32> {
     :replace_range(from, to, more) if from <= to <= values.size =>
       values[..from] + more + values[to..]
     else => values
+  }
+}
+
+spec fn after_set_call(values: [u32], call: SetCall, others: [u32]) -> List<u32> {
+  match call {
+    :union => sets.union(values, others)
+    :intersection => values.filter(value => others.has(value))
+    :difference => values.filter(value => not others.has(value))
   }
 }
 
@@ -247,6 +266,18 @@ fn make_call(
         listpool.thirds_are_kept(before, pool, were[i], were[j], lists[i], lists[j], list)
       }
     }
+    :combine(i, set_call, j) => {
+      lists.edit_two(
+        i,
+        j,
+        (edit list, edit other) => make_set_call(edit pool, edit list, set_call, other),
+      )
+      prove every k, list in were {
+        k == i or (pool.has_kept(before, list) and pool.are_apart(list, lists[i]))
+      } by {
+        listpool.others_are_kept(before, pool, were[i], lists[i], list)
+      }
+    }
   }
 }
 
@@ -274,5 +305,23 @@ fn make_change(edit pool: Pool, edit list: Handle, change: Change) fails Full {
     :sort => pool.sort(edit list)
     :drop_repeats => _ = pool.drop_repeats(edit list)
     :replace_range(from, to, values) => pool.replace_range(edit list, from, to, values)
+  }
+}
+
+fn make_set_call(edit pool: Pool, edit list: Handle, call: SetCall, other: Handle) fails Full {
+  proved require pool.owns_two(list, other)
+
+  claim if succeeds {
+    pool.entries(list)
+        == after_set_call((old pool).entries(old list), call, (old pool).entries(other))
+      and pool.has_changed_only(old pool, old list, list)
+  } else {
+    identical(list, old list) and pool.is_unchanged(old pool)
+  }
+
+  match call {
+    :union => _ = pool.union(edit list, other)
+    :intersection => _ = pool.intersection(edit list, other)
+    :difference => _ = pool.difference(edit list, other)
   }
 }

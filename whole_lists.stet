@@ -99,7 +99,18 @@ pub fn Pool.replace_range(edit self, edit list: Handle, from: Int, to: Int, valu
 // Adds the entries of `other` that the list lacks, and returns whether it changed. Both lists have
 // to be sets, which means strictly ascending, and so is the result.
 pub fn Pool.union(edit self, edit list: Handle, other: Handle) -> ignorable Bool fails Full {
+  spec wanted = sets.union((old self).entries(old list), (old self).entries(other))
+
+  claim if (old self).owns_two(old list, other) and succeeds {
+    @has_combined(old self, old list, list, other, wanted, result)
+  }
+
+  claim if (old self).owns_two(old list, other) and fails {
+    @has_refused(old self, old list, list, wanted)
+  }
+
   @check_sets(list, other)
+  proof if @owns_two(list, other) { sets.union_is_right(@entries(list), @entries(other)) }
   size = @values(list).size
   length = in_place.union_size(@values(list), @values(other))
   if length == size { return false }
@@ -110,6 +121,10 @@ pub fn Pool.union(edit self, edit list: Handle, other: Handle) -> ignorable Bool
   }
 
   _ = @lengthen(edit list, length - size)
+  proof if (old self).owns_two(old list, other) {
+    others_are_kept(old self, self, old list, list, other)
+  }
+
   span = @span_of(list) else panic("a list that was lengthened has a block")
   @edit_beside(span, other, (edit room, others) => in_place.merge(edit room, size, others))
   true
@@ -118,26 +133,59 @@ pub fn Pool.union(edit self, edit list: Handle, other: Handle) -> ignorable Bool
 // Keeps the entries that `other` has too, and returns whether the list changed. Both have to be
 // sets.
 pub fn Pool.intersection(edit self, edit list: Handle, other: Handle) -> ignorable Bool {
+  spec wanted = (old self).entries(old list).filter(value => (old self).entries(other).has(value))
+
+  claim if (old self).owns_two(old list, other) {
+    @has_combined(old self, old list, list, other, wanted, result)
+  }
+
   @filter_by(edit list, other, keeps_shared: true)
 }
 
 // Keeps the entries that `other` lacks, and returns whether the list changed. Both have to be sets.
 pub fn Pool.difference(edit self, edit list: Handle, other: Handle) -> ignorable Bool {
+  spec wanted =
+    (old self).entries(old list).filter(value => not (old self).entries(other).has(value))
+
+  claim if (old self).owns_two(old list, other) {
+    @has_combined(old self, old list, list, other, wanted, result)
+  }
+
   @filter_by(edit list, other, keeps_shared: false)
 }
 
 // Keeps either the entries that `other` has or those that it doesn't, and returns whether any went.
 fn Pool.filter_by(edit self, edit list: Handle, other: Handle, keeps_shared: Bool) -> Bool {
+  spec wanted = (old self).entries(old list)
+    .filter(value => (old self).entries(other).has(value) == keeps_shared)
+
+  claim if (old self).owns_two(old list, other) {
+    @has_combined(old self, old list, list, other, wanted, result)
+  }
+
+  spec is_fair = @owns_two(list, other)
+  spec had = @entries(list)
+  spec other_had = @entries(other)
   @check_sets(list, other)
   size = @values(list).size
   kept = if @span_of(list) is some(span) {
     @edit_beside(span, other, (edit values, others) => {
-      in_place.filter_by(edit values, others, keeps_shared)
+      prove if is_fair { values == had and others == other_had }
+      count = in_place.filter_by(edit values, others, keeps_shared)
+      prove if is_fair { values[..count] == wanted }
+      count
     })
   } else {
     list.word.own_values().count(value => @values(other).has(value) == keeps_shared)
   }
 
+  prove if is_fair and list.word.content() is :stored(_) { @entries(list)[..kept] == wanted }
+  prove if (old self).owns_two(list, other) {
+    @has_changed_only(old self, list, list) and @block_of(list) == (old self).block_of(list)
+  }
+
+  prove if (old self).owns_two(list, other) { kept <= size and @entries(list)[..kept] == wanted }
+  prove if (old self).owns_two(list, other) { sets.is_set(wanted) }
   @truncate(edit list, kept)
   kept < size
 }
