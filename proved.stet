@@ -23,8 +23,9 @@ pub fn read_frozen_list(frozen: FrozenPool, list: FrozenHandle, _values: [u32]) 
   frozen.values(list).size
 }
 
-// One turn adds or removes an entry at this position, or at the end if there's none.
-pub data Turn { at: Int?, value: u32 }
+// One turn adds or removes an entry at this position, or at the end if there's none. At a position,
+// it may do that by replacing a range.
+pub data Turn { at: Int?, value: u32, replaces_range: Bool }
 
 // Adds and removes one entry by turns, starting with either, and counts the calls after which the
 // entries that stay are somewhere else. If the pool refuses to add one, the next turn tries again.
@@ -46,7 +47,10 @@ pub fn moves_when_alternating(
     invariant moves == 0 or (moves == 1 and shorter < pool.room_of(list) < 4 * shorter)
 
     spec block = pool.block_of(list)
-    if has_extra {
+    if turn.replaces_range and turn.at is some(at) {
+      values: List<u32> = if has_extra { [] } else { [turn.value] }
+      pool.replace_range(edit list, at, at + Int(has_extra), values) catch Full(_) { continue }
+    } else if has_extra {
       if turn.at is some(at) { pool.remove(edit list, at) } else { pool.pop(edit list) }
     } else if turn.at is some(at) {
       pool.insert(edit list, at, turn.value) catch Full(_) { continue }
