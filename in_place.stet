@@ -34,6 +34,7 @@ pub fn drop_repeats(edit values: [u32]) -> Size {
 
   var kept = 0
   for at in 0..values.size {
+    // The front is the answer for the values so far, and the rest are still to be read.
     invariant kept <= at and values[..kept] == (old values)[..at].deduped()
     invariant values[at..] == (old values)[at..]
 

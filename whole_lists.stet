@@ -156,36 +156,29 @@ pub fn Pool.difference(edit self, edit list: Handle, other: Handle) -> ignorable
 
 // Keeps either the entries that `other` has or those that it doesn't, and returns whether any went.
 fn Pool.filter_by(edit self, edit list: Handle, other: Handle, keeps_shared: Bool) -> Bool {
-  spec wanted = (old self).entries(old list)
-    .filter(value => (old self).entries(other).has(value) == keeps_shared)
+  spec is_fair = (old self).owns_two(old list, other)
+  spec had = (old self).entries(old list)
+  spec other_had = (old self).entries(other)
+  spec wanted = had.filter(value => other_had.has(value) == keeps_shared)
 
-  claim if (old self).owns_two(old list, other) {
+  claim if is_fair {
     @has_combined(old self, old list, list, other, wanted, result)
   }
 
-  spec is_fair = @owns_two(list, other)
-  spec had = @entries(list)
-  spec other_had = @entries(other)
   @check_sets(list, other)
   size = @values(list).size
   kept = if @span_of(list) is some(span) {
     @edit_beside(span, other, (edit values, others) => {
       prove if is_fair { values == had and others == other_had }
-      count = in_place.filter_by(edit values, others, keeps_shared)
-      prove if is_fair { values[..count] == wanted }
-      count
+      in_place.filter_by(edit values, others, keeps_shared)
     })
   } else {
     list.word.own_values().count(value => @values(other).has(value) == keeps_shared)
   }
 
-  prove if is_fair and list.word.content() is :stored(_) { @entries(list)[..kept] == wanted }
-  prove if (old self).owns_two(list, other) {
-    @has_changed_only(old self, list, list) and @block_of(list) == (old self).block_of(list)
-  }
-
-  prove if (old self).owns_two(list, other) { kept <= size and @entries(list)[..kept] == wanted }
-  prove if (old self).owns_two(list, other) { sets.is_set(wanted) }
+  prove if is_fair { @has_changed_only(old self, list, list) }
+  prove if is_fair { @entries(list)[..kept] == wanted }
+  prove if is_fair { sets.is_set(wanted) }
   @truncate(edit list, kept)
   kept < size
 }
