@@ -41,3 +41,9 @@ refused type-mismatch '(frozen, _) = pool.freeze([])
 
 # Nor may one that combines a list with itself, which would read entries as they're overwritten.
 refused edit-overlap 'pool.union(edit list, list)'
+
+# Nor may a filter's test read the pool, or fail, while the list is half changed.
+refused edit-overlap 'other = pool.list_of([2, 3])
+  pool.filter(edit list, value => pool.values(other).has(value))'
+
+refused undeclared-error 'pool.filter(edit list, value => if value < 2 { true } else { fail listpool.Full {} })'

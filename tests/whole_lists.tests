@@ -215,3 +215,17 @@ test "a full pool only refuses a union whose result outgrows the list's block" {
   expect pool.filter(edit a, value => value == 1) == 7
   expect pool.values(a) == [1] and pool.capacity(a) == 8
 }
+
+// A block of any size in between would have added a page of its own.
+test "a list goes straight to the block that its result needs" {
+  var pool = Pool.new(), list = pool.list_of([1, 2])
+  pool.replace_range(edit list, 1, 2, from_to(2, 100))
+  expect pool.capacity(list) == 128 and pool.region_bytes() == 2 * 4096
+
+  other = pool.list_of(from_to(51, 500))
+  pool.union(edit list, other)
+  expect pool.capacity(list) == 512 and pool.region_bytes() == 3 * 4096
+
+  pool.filter(edit list, value => value <= 5)
+  expect pool.capacity(list) == 8 and pool.region_bytes() == 4 * 4096
+}
