@@ -87,7 +87,7 @@ demo/dataflow.stet runs both of these.
 ## Memory and speed
 A list moves to a larger block when it outgrows its own, and to a smaller one only when it's down to a quarter full. A freed block is reused by lists of the same size class, and a page whose blocks are all free can go to another class. Blocks of several pages, which lists of over 1,024 entries have, are only broken up or made from free pages once the region can't grow. Until then, each of those classes keeps all that it ever needed. The region never shrinks until it's frozen.
 
-A call on a whole list moves it at most once, and only the result's length decides where. So a union of sets that mostly overlap needs no more room than its result, and a call that leaves the length as it was leaves the list in its block. These calls take time in proportion to the entries involved and make no temporary copy, except for `sort`, which takes n log n time at worst and may use as much memory again as the list, outside the region. A call on two sets reads all of both, to check that they're sets.
+A call on a whole list moves it at most once, and only the result decides where. So a union of sets that mostly overlap needs no more room than its result, and a call that leaves the length as it was leaves the list in its block. These calls take time in proportion to the entries involved and make no temporary copy, except for `sort`, which takes n log n time at worst and may use as much memory again as the list, outside the region. A call on two sets reads all of both, to check that they're sets.
 
 At its limit, a pool is slower to find a block for another class. That may take a search of all the free pages, which averaged 0.2 ms a call on the worst load that was tried on 1 GiB.
 
@@ -113,25 +113,32 @@ The first two memory figures are measured peaks, and the third adds up what the 
 ## What's proved, and what's tested
 These are proved of the pool's own calls, for any number of lists of any length, and any `max_bytes`:
 - **Lists keep their values and order.** After any calls on a new pool, each list reads as a plain list would that was given the same calls. `remove` and `pop` return the right entry, and a call leaves the other lists' values and blocks alone.
+- **A call on a whole list gives what it would on a plain list,** and those calls are among the "any calls" above. `filter` and `drop_repeats` return how many entries went. The list's block follows the rules below for one that grows or is cut down, by the result alone, and one whose length stays the same keeps its block.
+- **`filter` and `rewrite` ask once for each entry, first to last,** even in a rewrite that's refused.
+- **A union, intersection or difference reports a change just when the entries changed,** and otherwise the list stays where it is. It only returns if both lists are sets, and the result is one. A union has just the values that were in either.
 - **Blocks in use never overlap,** even when pages go from one size class to another. Every page has a valid class, and its two tables agree on it.
 - **A call that's refused changes no list.** It's only refused if a list needs a new block, and the region is near its limit: within a page, or within eight bytes for each entry that the list would have.
 - **The region never grows past `max_bytes`.**
 - **An empty list has no block,** and nor does a single small value, unless its list already had one. A block that a list leaves is no longer in use.
 - **A block's capacity is a power of two,** from two entries up. A list that grows only moves if it no longer fits, and then to the smallest block that holds it. One that's cut down moves just when it's down to a quarter full, to the smallest block with room for another entry, though it may stay if the pool is nearly full. A list that's split off whole, or joined to an empty one, keeps its block.
-- **Adding and removing one entry by turns moves a list at most once,** at any positions, and whether or not the pool refuses some turns. Going between no entry and one large one takes and frees a block each time, but copies nothing, and isn't counted.
+- **Adding and removing one entry by turns moves a list at most once,** at any positions, by `replace_range` too, and whether or not the pool refuses some turns. Going between no entry and one large one takes and frees a block each time, but copies nothing, and isn't counted.
 - **Reading a list never panics or hangs,** before or after the freeze.
 - **The freeze keeps each list's values and order,** and each frozen handle leads to its own list, however long that is. The frozen region has just the entries that don't fit in a handle, end to end.
 
-The claims are on the calls in listpool.stet, in the terms that promises.stet defines, and proved.stet has those about several calls. soundness.stet says what the allocator keeps true.
+The claims are on the calls in listpool.stet and whole_lists.stet, in the terms that promises.stet and sets.stet define, and proved.stet has those about several calls. soundness.stet says what the allocator keeps true.
 
 The proofs stop here:
 - They're about handles that are used with their own pool. Once a pool has been given another's, only the rule about its pages' classes still holds.
 - They're about calls that return or are refused. That a valid change or a freeze doesn't panic or run forever is only tested. Positions and addresses are checked at run time.
+- The results of `filter` and `rewrite` are proved for a function whose answer depends only on the value. For one that changes your variables, what's proved is what it's asked, and that no other list changes. proved.stet shows each with a function that can give any answers.
+- They say which block a call leaves a list in, and not that it went straight there.
 - They assume std's claims, that work which is shared among the cores has a plain loop's result, and that memory doesn't run out.
 
 These are only tested:
 - That a free block is used again, that none is lost, and that free pages do go to another class before a call is refused. So a pool that refused calls while it had free blocks would pass the proofs.
 - That the figures from `used_bytes` and `region_bytes` are exact.
-- That a handle takes four bytes, and that a program with a stale one doesn't build.
+- That a handle takes four bytes, and that a program doesn't build if it uses a stale one, combines a list with itself, or gives `filter` a test that can fail or reads the pool.
+- That a call on a whole list moves it straight to the block that it ends in.
+- That the calls on a whole list are quick, and that those other than `sort` make no temporary copy.
 
-tests/model.tests compares the pool with plain lists on generated steps, and in a full pool whose pages change class. region.tests checks each refusal by a small region against the blocks in use, and test/evicting.stet that clearing lists makes room in a large one. test/life.sh checks the benchmark's answers at full size, test/millions.stet checks five million lists, and slow/largest.stet fills and freezes the whole 8 GiB.
+tests/model.tests compares the pool with plain lists on generated steps, on sets that overlap, and in a full pool whose pages change class. tests/whole_lists.tests has examples of the calls on a whole list, and test/long_lists.stet checks their time and memory on millions of entries. region.tests checks each refusal by a small region against the blocks in use, and test/evicting.stet that clearing lists makes room in a large one. test/life.sh checks the benchmark's answers at full size, test/millions.stet checks five million lists, and slow/largest.stet fills and freezes the whole 8 GiB.

@@ -1,5 +1,5 @@
 // The calls that change a whole list where it is. Each moves the list at most once, by `lengthen`
-// before it writes or by `shorten` afterward, so only the result's length decides the block.
+// before it writes or by `truncate` afterward, so only the result decides the block.
 part of listpool
 
 // Keeps the entries that pass the test, in order, and returns how many went. It asks about each
