@@ -1,7 +1,7 @@
 # Notes
 
 ## Open questions about the spec
-None.
+- **Should an empty list be able to reserve room?** A node that's being loaded usually starts empty, but room for it would be a block, and SPEC.md and rule 3 say that an empty list occupies no region bytes. The ticket on reserving doesn't name that rule, so the rule wins: reserving in an empty list takes nothing and reports 0, which is less than was asked for. Add the first entry, and then reserve for the rest. Changing this would also need a new kind of handle, since one with a block is the address of its list's last entry.
 
 ## Rules that must always hold
 1. Every list has just the values that I put in it, in my order, however it has grown, shrunk, been split or joined, and whatever I've done to other lists.
@@ -14,6 +14,8 @@ None.
 8. Filter, rewrite, sort, drop repeats, replace a range, union, intersection and difference each leave my list as the same operation would leave a plain list, and change no other list.
 9. A call whose result fits where the list already is never gets refused. So filter, sort, drop repeats, intersection and difference never fail.
 10. A union, intersection or difference reports a change just when the entries changed, and one that changes nothing moves nothing.
+11. Reserving changes no list's values or order, whether or not it's refused.
+12. Once reserving has reported room for some entries, adding up to that many never moves the list and is never refused, whatever happens to other lists, so long as this one hasn't got shorter meanwhile.
 
 ## Other rules
 - Entries are 32 bits, and a value is small if it's below 2^31.
@@ -26,6 +28,7 @@ None.
 - Filter and rewrite ask once for each entry, first to last, even in a rewrite that's then refused. The function that they ask can't fail, since the list would be left half changed.
 - A range that's backward or outside the list panics, and so does a union, intersection or difference if either list isn't strictly ascending, even when the other is empty.
 - Sorting takes n log n time at worst, and may take memory outside the region while it runs. The other calls on a whole list take time in proportion to the entries involved, and make no temporary copy of a list.
+- Reserving in an empty list is refused only for more than the longest list's 2^30 entries. Otherwise it reports 0, however full the pool is.
 - In a pool that has no room for a smaller block, a list that's cut down keeps its larger one, and tries again at the next call that makes it shorter. It doesn't get the extra search for room that comes before a refusal.
 - `max_bytes` is in effect rounded down to whole pages, and each size class in use takes at least one page.
 - While the region can grow, a size class gives up its wholly free pages only once it has at least 64 KiB free, and has had one block back for every two that are free since it last did so.
