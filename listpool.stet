@@ -110,6 +110,24 @@ pub fn Pool.capacity(self, list: Handle) -> Size {
   span.block.capacity()
 }
 
+// Makes room for `more` entries, and returns how many can now be added without a move or a refusal.
+// That lasts until the list gets shorter. An empty list can't have a block, so it gets no room and
+// this returns 0: add the first entry, and then reserve for the rest.
+pub fn Pool.reserve(edit self, edit list: Handle, more: Int) -> Size fails Full {
+  require more >= 0
+
+  size = @values(list).size
+  if more > size_class.max_length - size { fail Full {} }
+  if size > 0 and more > 0 {
+    // The list keeps the block that it would have with those entries, and goes back to its length.
+    end = @lengthen(edit list, more)
+    list.word = ending_before(end - more)
+  }
+
+  span = @span_of(list) else return 0
+  span.block.capacity() - size
+}
+
 pub inline fn Pool.append(edit self, edit list: Handle, value: u32) fails Full {
   spec wanted = (old self).entries(old list) + [value]
 

@@ -5,10 +5,11 @@
 pub type SizeClass = Int where 1 <= it <= max_class
 
 // The number of entries in a list that has a block.
-pub type Length = Int where 1 <= it <= 1 << max_class
+pub type Length = Int where 1 <= it <= max_length
 
 // A handle can address just under 2^31 entries, so a block of the next class would never fit.
 pub const max_class = 30
+pub const max_length = 1 << max_class
 
 pub fn capacity(class: SizeClass) -> Int {
   claim result >= 2 and result.is_power_of_two()
