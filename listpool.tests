@@ -221,6 +221,45 @@ test "a call that changes nothing doesn't move a list, even out of a block that'
   expect pool.start_of(list) == start and pool.capacity(list) == 16
 }
 
+type Addition = append | extend | insert | join | replace_range | union
+
+test "every way of adding can use all of the room that was reserved, in a pool that's full" {
+  addition = each(Addition.all)
+  (size, more) = (each(1, 2, 3), each(1, 13, 600, 1500))
+  var pool = Pool.new(max_bytes: 4 * 4096), list = pool.list_of(numbers(size))
+  room = pool.reserve(edit list, more)
+  start = pool.start_of(list)
+  for filler in [1024, 2, 4, 16] {
+    loop {
+      _ = pool.list_of(numbers(filler)) catch Full(_) { break }
+    }
+  }
+
+  for at in size..size + room {
+    value = u32(100 + at)
+    var single = pool.list_of([value])
+    match addition {
+      :append => pool.append(edit list, value)
+      :extend => pool.extend(edit list, [value])
+      :insert => pool.insert(edit list, at, value)
+      :join => pool.join(edit list, edit single)
+      :replace_range => pool.replace_range(edit list, at - 1, at, [value - 1, value])
+      :union => _ = pool.union(edit list, single)
+    }
+
+    expect pool.start_of(list) == start
+  }
+
+  expect pool.values(list) == numbers(size + room)
+  expect pool.append(edit list, 0) fails Full {}
+}
+
+test "appending and removing by turns moves a list at most once after a reservation too" {
+  var pool = Pool.new(), list = pool.list_of(numbers(each(1..=9)))
+  _ = pool.reserve(edit list, each(0..=40))
+  expect pool.count_moves(edit list, 1, each(true, false)) <= 1
+}
+
 test "an entry can be inserted and removed at any position" {
   size = each(0..=18)
   at = each(0..=size)

@@ -25,16 +25,26 @@ type Change =
   | drop_repeats
   | replace_range(Position, Position, u32, Count)
   | combine(SetCall, Pick)
+  | reserve(Count)
 
 type SetCall = union | intersection | difference
 
 data Step { pick: Pick, change: Change }
 
-type Trial { pool: Pool, lists: List<Handle>, model: List<List<u32>>, max_bytes: Int }
+type Trial {
+  pool: Pool,
+  lists: List<Handle>,
+  model: List<List<u32>>,
+  max_bytes: Int,
+
+  // For each list, the length that room was reserved for, or 0 if it has got shorter since.
+  reserved: List<Int>,
+}
 
 fn Trial.new(max_bytes: listpool.ByteLimit, count: Size = list_count) -> Trial {
   lists = List.filled_by(count, _ => Handle.empty())
-  Trial { pool: Pool.new(max_bytes), lists, model: List.filled(count, []), max_bytes }
+  (model, reserved) = (List.filled(count, List<u32>()), List.filled(count, 0))
+  Trial { pool: Pool.new(max_bytes), lists, model, max_bytes, reserved }
 }
 
 // Each of the bits stands for one remainder by eight.
@@ -125,6 +135,11 @@ fn Trial.apply(edit self, pick: Size, change: Change) {
     :combine(call, other) => if other != pick and is_set(@model[pick]) and is_set(@model[other]) {
       @combine(call, pick, other)
     }
+    :reserve(count) => {
+      room = @pool.reserve(edit @lists[pick], count)
+      expect room == max(@pool.capacity(@lists[pick]) - size, 0)
+      expect room >= count or size == 0
+    }
   }
 }
 
@@ -172,12 +187,15 @@ fn Trial.check_lists(self) {
   expect @pool.used_bytes() <= @pool.region_bytes() <= @max_bytes
 }
 
-// The plain rule for a list's capacity, from what that was before the list came to these values.
-fn plain_capacity(before: Int, values: [u32]) -> Int {
-  if values.is_empty() or (before == 0 and values.size == 1 and values[0] < 1 << 31) { return 0 }
-  if values.size <= before < 4 * values.size { return before }
+// The plain rule for a list's capacity, from what that was before the list came to these values,
+// and the length that it has room reserved for.
+fn plain_capacity(before: Int, values: [u32], reserved: Int) -> Int {
+  if values.is_empty() { return 0 }
+  length = max(values.size, reserved)
+  if before == 0 and length == 1 and values[0] < 1 << 31 { return 0 }
+  if length <= before < 4 * length { return before }
 
-  needed = if values.size > before { values.size } else { values.size + 1 }
+  needed = if length > before { length } else { length + 1 }
   var capacity = 2
   while capacity < needed { capacity *= 2 }
   capacity
@@ -186,29 +204,43 @@ fn plain_capacity(before: Int, values: [u32]) -> Int {
 // Takes a step for which there's room, and checks that each list has the block that it should.
 fn Trial.run_with_room(edit self, step: Step) {
   var before = @lists.map(list => Int(@pool.capacity(list)))
-  size = @model[step.pick].size
+  sizes = @model.map(values => Int(values.size))
+  (pick, size) = (step.pick, sizes[step.pick])
 
-  // A list that changes hands whole keeps its block.
+  // A list that changes hands whole keeps its block, and any room that's reserved in it.
   match step.change {
     :split_into(other, position) => {
-      before[other] = if position % (size + 1) == 0 { before[step.pick] } else { 0 }
+      is_whole = position % (size + 1) == 0
+      before[other] = if is_whole { before[pick] } else { 0 }
+      @reserved[other] = if is_whole { @reserved[pick] } else { 0 }
     }
-    :join_from(other) => if size == 0 { before[step.pick] = before[other] }
+    :join_from(other) => if size == 0 {
+      before[pick] = before[other]
+      @reserved[pick] = @reserved[other]
+    }
+    :reserve(count) => if size > 0 { @reserved[pick] = max(@reserved[pick], size + count) }
     else => {}
   }
 
-  expect @run(step) and @has_no_sparse_block()
+  expect @run(step)
   for i, list in @lists {
-    expect @pool.capacity(list) == plain_capacity(before[i], @model[i])
+    is_new = step.change is :split_into(other, _) and other == i
+    if @model[i].size < sizes[i] and not is_new { @reserved[i] = 0 }
+    expect @pool.capacity(list) == plain_capacity(before[i], @model[i], @reserved[i])
   }
+
+  expect @has_no_sparse_block()
 }
 
-// Whether every block is a power of two, and more than a quarter full.
+// Whether every block is a power of two, and more than a quarter full or reserved.
 fn Trial.has_no_sparse_block(self) -> Bool {
-  @lists.all(list => {
+  for i, list in @lists {
     capacity = @pool.capacity(list)
-    capacity == 0 or (capacity.is_power_of_two() and capacity < 4 * @pool.values(list).size)
-  })
+    length = max(@pool.values(list).size, @reserved[i])
+    if capacity != 0 and not (capacity.is_power_of_two() and capacity < 4 * length) { return false }
+  }
+
+  true
 }
 
 fn Trial.check_freeze(take self) {
@@ -240,7 +272,7 @@ fn random_step(edit rng: random.Rng) -> Step {
   value = u32(rng.below(1 << 32))
   position = u16(rng.below(1 << 16))
   other = rng.below(list_count)
-  change: Change = match rng.below(21) {
+  change: Change = match rng.below(22) {
     0..=2 => :append(value)
     3 => :extend(value, rng.below(20))
     4 => :insert(position, value)
@@ -256,6 +288,7 @@ fn random_step(edit rng: random.Rng) -> Step {
     16 => :sort
     17 => :drop_repeats
     18 => :replace_range(position, u16(rng.below(1 << 16)), value, rng.below(6))
+    19 => :reserve(rng.below(40))
     else => :combine(SetCall.all[rng.below(SetCall.all.size)], other)
   }
 
