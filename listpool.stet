@@ -114,7 +114,36 @@ pub fn Pool.capacity(self, list: Handle) -> Size {
 // That lasts until the list gets shorter. An empty list can't have a block, so it gets no room and
 // this returns 0: add the first entry, and then reserve for the rest.
 pub fn Pool.reserve(edit self, edit list: Handle, more: Int) -> Size fails Full {
+  spec had = (old self).entries(old list)
+  spec wanted = had.size + more
+
   require more >= 0
+
+  claim if (old self).owns(old list) and succeeds {
+    @entries(list) == had and @has_changed_only(old self, old list, list) and wanted <= 1 << 30
+  }
+
+  claim if (old self).owns(old list) and succeeds {
+    result == max(@room_of(list) - had.size, 0)
+      and if had.is_empty() { result == 0 } else { result >= more }
+  }
+
+  claim if (old self).owns(old list) and succeeds {
+    if more == 0 or had.is_empty() or wanted <= (old self).room_of(old list) {
+      identical(list, old list) and @is_unchanged(old self)
+    } else {
+      wanted <= @room_of(list) < 2 * wanted
+    }
+  }
+
+  claim if (old self).owns(old list) and fails {
+    more > 0
+      and if wanted > 1 << 30 {
+        identical(list, old list) and @is_unchanged(old self)
+      } else {
+        not had.is_empty() and @has_refused_block(old self, old list, list, wanted)
+      }
+  }
 
   size = @values(list).size
   if more > size_class.max_length - size { fail Full {} }

@@ -122,6 +122,7 @@ pub type Change =
   | sort
   | drop_repeats
   | replace_range(Size, Size, List<u32>)
+  | reserve(Int)
 
 pub type SetCall = union | intersection | difference
 
@@ -197,6 +198,7 @@ spec fn after_change(values: [u32], change: Change) -> List<u32> {
     :drop_repeats => values.deduped()
     :replace_range(from, to, more) if from <= to <= values.size =>
       values[..from] + more + values[to..]
+    :reserve(_) => values
     else => values
   }
 }
@@ -309,6 +311,7 @@ fn make_change(edit pool: Pool, edit list: Handle, change: Change) fails Full {
     :sort => pool.sort(edit list)
     :drop_repeats => _ = pool.drop_repeats(edit list)
     :replace_range(from, to, values) => pool.replace_range(edit list, from, to, values)
+    :reserve(more) => _ = pool.reserve(edit list, more)
   }
 }
 
