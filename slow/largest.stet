@@ -1,5 +1,6 @@
-// Fills the largest region that handles can address, with the longest list and then short ones, and
-// freezes it. It needs about 18 GB of memory.
+// Reserves room for the longest list, and uses it. Then it fills the largest region that handles
+// can address, with the longest list and then short ones, and freezes it. It needs about 18 GB of
+// memory.
 import listpool { Full, Handle, Pool }
 
 const longest = 1 << 30
@@ -26,7 +27,20 @@ fn is_right(number: Int, values: [u32]) -> Bool {
   values.size == if number == 0 { longest } else { 8 }
 }
 
+// Appends alone could stop at half of this length, since a list that moves needs both blocks.
+fn reserve_the_longest() {
+  var pool = Pool.new(), list = pool.list_of([0, 1])
+  check(pool.reserve(edit list, longest - 2) == longest - 2, "the longest list can be reserved")
+  region_bytes = pool.region_bytes()
+  for at in 2..longest { pool.append(edit list, u32(at)) }
+  check(is_right(0, pool.values(list)), "the room takes every entry")
+  check(pool.region_bytes() == region_bytes, "the appends needed no other block")
+  check(pool.reserve(edit list, 0) == 0 and not can_append(edit pool, edit list), "no room is left")
+}
+
 fn main() {
+  reserve_the_longest()
+
   var pool = Pool.new(), lists = List<Handle>()
   loop {
     list = pool.list_of(values_of(lists.size)) catch Full(_) { break }
