@@ -28,6 +28,7 @@
 - Filter and rewrite ask once for each entry, first to last, even in a rewrite that's then refused. The function that they ask can't fail, since the list would be left half changed.
 - A range that's backward or outside the list panics, and so does a union, intersection or difference if either list isn't strictly ascending, even when the other is empty.
 - Sorting takes n log n time at worst, and may take memory outside the region while it runs. The other calls on a whole list take time in proportion to the entries involved, and make no temporary copy of a list.
+- For rule 9, the result of reserving includes the room that was asked for.
 - Reserving in an empty list is refused only for more than the longest list's 2^30 entries. Otherwise it reports 0, however full the pool is.
 - In a pool that has no room for a smaller block, a list that's cut down keeps its larger one, and tries again at the next call that makes it shorter. It doesn't get the extra search for room that comes before a refusal.
 - `max_bytes` is in effect rounded down to whole pages, and each size class in use takes at least one page.

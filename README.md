@@ -28,6 +28,7 @@ demo/main.stet also removes, splits and joins. Build and run it with `stet build
 | `Handle.empty()`, `pool.list_of(values)` | Makes a list |
 | `pool.values(list)` | Lends the entries as a slice, which gives their size, indexing, loops and searches |
 | `pool.append(edit list, value)`, `pool.extend(edit list, values)` | Adds to the end |
+| `pool.reserve(edit list, more)` | Makes room for that many more entries in a list that isn't empty, and returns how many can now be added without a move or a refusal |
 | `pool.insert(edit list, at, value)`, `pool.set(edit list, at, value)` | Adds or replaces an entry |
 | `pool.remove(edit list, at)`, `pool.pop(edit list)` | Removes an entry and returns it |
 | `pool.truncate(edit list, size)`, `pool.clear(edit list)` | Cuts a list down |
@@ -50,6 +51,29 @@ demo/main.stet also removes, splits and joins. Build and run it with `stet build
 - **`filter` and `rewrite` ask your function once for each entry,** first to last. It can change your own variables, but it can't fail or use the pool.
 - **A set is a list that's strictly ascending.** `union`, `intersection` and `difference` panic if either list isn't one. `sort` and then `drop_repeats` make one.
 - **Handles set two limits:** a region of just under 8 GiB, and 2^30 entries in one list. A list that moves needs both blocks at once, so one that grows by `append` can stop at 2^29.
+
+### Reserving room
+If the list's block is too small for `more` further entries, `reserve` moves it once, to the smallest block that's large enough. That includes a single small value, which leaves its handle. Otherwise, or if `more` is 0, nothing changes. The room counts in `capacity` and `used_bytes`. The call fails with `Full` if the pool has no room for the block, or if the list would pass 2^30 entries, and a negative number panics.
+
+Rely on the figure that it returns, which may be more than you asked for. Adding up to that many entries, by any calls, never moves the list and is never refused, whatever happens to other lists.
+
+**An empty list gets no room, and `reserve` returns 0 for it,** because an empty list never occupies region bytes. So add the first entry, and then reserve for the rest:
+
+```stet
+fn load_node(edit pool: Pool, count: Size, next_edge: fn() -> u32) -> Handle {
+  if count == 0 { return Handle.empty() }
+  var edges = pool.list_of([next_edge()])
+  _ = pool.reserve(edit edges, count - 1) catch full {
+    pool.clear(edit edges)
+    fail full
+  }
+
+  for _ in 1..count { pool.append(edit edges, next_edge()) }
+  edges
+}
+```
+
+**The room can be lost as soon as the list gets shorter.** Any call that removes entries follows the usual rule, so if it leaves the block a quarter full or less, the list moves to a smaller one. Even one `pop` can do that. So reserve again after a removal, but not around each append and pop, which could move the list every time. Calls that remove nothing keep the room, such as `sort`, or a `filter` that every entry passes. A copy of the list doesn't have the room, and `freeze` drops it.
 
 ### A dataflow pass
 This runs until nothing changes. All of its handles are in one collection, so it takes them out two at a time with `edit_two`:
@@ -85,7 +109,7 @@ fn compact(edit pool: Pool, edit lists: List<Handle>, max_bytes: listpool.ByteLi
 demo/dataflow.stet runs both of these.
 
 ## Memory and speed
-A list moves to a larger block when it outgrows its own, and to a smaller one only when it's down to a quarter full. A freed block is reused by lists of the same size class, and a page whose blocks are all free can go to another class. Blocks of several pages, which lists of over 1,024 entries have, are only broken up or made from free pages once the region can't grow. Until then, each of those classes keeps all that it ever needed. The region never shrinks until it's frozen.
+A list moves to a larger block when it outgrows its own or you reserve more room, and to a smaller one only when a removal leaves it a quarter full or less. A freed block is reused by lists of the same size class, and a page whose blocks are all free can go to another class. Blocks of several pages, which lists of over 1,024 entries have, are only broken up or made from free pages once the region can't grow. Until then, each of those classes keeps all that it ever needed. The region never shrinks until it's frozen.
 
 A call on a whole list moves it at most once, and only the result decides where. So a union of sets that mostly overlap needs no more room than its result, and a call that leaves the length as it was leaves the list in its block. These calls take time in proportion to the entries involved and make no temporary copy, except for `sort`, which takes n log n time at worst and may use as much memory again as the list, outside the region. A call on two sets reads all of both, to check that they're sets.
 
@@ -116,12 +140,14 @@ These are proved of the pool's own calls, for any number of lists of any length,
 - **A call on a whole list gives what it would on a plain list,** and those calls are among the "any calls" above. `filter` and `drop_repeats` return how many entries went. The list's block follows the rules below for one that grows or is cut down, by the result alone, and one whose length stays the same keeps its block.
 - **`filter` and `rewrite` ask once for each entry, first to last,** even in a rewrite that's refused.
 - **A union, intersection or difference reports a change just when the entries changed,** and otherwise the list stays where it is. It only returns if both lists are sets, and the result is one. A union has just the values that were in either.
+- **Reserving changes no list's values or order,** whether or not it's refused, and it's among the "any calls" too. It returns the room that's left in the list's block, which is at least what you asked for unless the list is empty. It only moves a list that lacks that room, and then to the smallest block that has it.
+- **Reserved room is there when you need it.** Whatever calls follow, on any lists, one that adds within the reported room isn't refused and doesn't move the list, so long as that list hasn't got shorter.
 - **Blocks in use never overlap,** even when pages go from one size class to another. Every page has a valid class, and its two tables agree on it.
-- **A call that's refused changes no list.** It's only refused if a list needs a new block, and the region is near its limit: within a page, or within eight bytes for each entry that the list would have.
+- **A call that's refused changes no list.** It's only refused if a list needs a new block, and the region is near its limit: within a page, or within eight bytes for each entry that the list would have, or have room reserved for. Reserving past 2^30 entries is always refused.
 - **The region never grows past `max_bytes`.**
-- **An empty list has no block,** and nor does a single small value, unless its list already had one. A block that a list leaves is no longer in use.
+- **An empty list has no block,** and nor does a single small value, unless its list already had one or you've reserved room in it. A block that a list leaves is no longer in use.
 - **A block's capacity is a power of two,** from two entries up. A list that grows only moves if it no longer fits, and then to the smallest block that holds it. One that's cut down moves just when it's down to a quarter full, to the smallest block with room for another entry, though it may stay if the pool is nearly full. A list that's split off whole, or joined to an empty one, keeps its block.
-- **Adding and removing one entry by turns moves a list at most once,** at any positions, by `replace_range` too, and whether or not the pool refuses some turns. Going between no entry and one large one takes and frees a block each time, but copies nothing, and isn't counted.
+- **Adding and removing one entry by turns moves a list at most once,** at any positions, by `replace_range` too, and whether or not the pool refuses some turns. That covers a list with reserved room, but not reserving between the turns. Going between no entry and one large one takes and frees a block each time, but copies nothing, and isn't counted.
 - **Reading a list never panics or hangs,** before or after the freeze.
 - **The freeze keeps each list's values and order,** and each frozen handle leads to its own list, however long that is. The frozen region has just the entries that don't fit in a handle, end to end.
 
@@ -138,7 +164,7 @@ These are only tested:
 - That a free block is used again, that none is lost, and that free pages do go to another class before a call is refused. So a pool that refused calls while it had free blocks would pass the proofs.
 - That the figures from `used_bytes` and `region_bytes` are exact.
 - That a handle takes four bytes, and that a program doesn't build if it uses a stale one, combines a list with itself, or gives `filter` a test that can fail or reads the pool.
-- That a call on a whole list moves it straight to the block that it ends in.
+- That `reserve`, or a call on a whole list, moves the list straight to the block that it ends in.
 - That the calls on a whole list are quick, and that those other than `sort` make no temporary copy.
 
-tests/model.tests compares the pool with plain lists on generated steps, on sets that overlap, and in a full pool whose pages change class. tests/whole_lists.tests has examples of the calls on a whole list, and test/long_lists.stet checks their time and memory on millions of entries. region.tests checks each refusal by a small region against the blocks in use, and test/evicting.stet that clearing lists makes room in a large one. test/life.sh checks the benchmark's answers at full size, test/millions.stet checks five million lists, and slow/largest.stet fills and freezes the whole 8 GiB.
+tests/model.tests compares the pool with plain lists on generated steps, on sets that overlap, and in a full pool whose pages change class. tests/whole_lists.tests has examples of the calls on a whole list, and test/long_lists.stet checks their time and memory on millions of entries. tests/reserving.tests has examples of reserving. region.tests checks each refusal by a small region against the blocks in use, and test/evicting.stet that clearing lists makes room in a large one. test/life.sh checks the benchmark's answers at full size, test/millions.stet checks five million lists, and slow/largest.stet reserves the longest list, and fills and freezes the whole 8 GiB.

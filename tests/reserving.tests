@@ -108,3 +108,27 @@ test "freezing leaves none of the reserved room" {
   (frozen, handles) = pool.freeze(lists)
   expect handles.map(list => copy frozen.values(list)) == model and frozen.region_bytes() == 16
 }
+
+// The README shows this function.
+fn load_node(edit pool: Pool, count: Size, next_edge: fn() -> u32) -> Handle {
+  if count == 0 { return Handle.empty() }
+  var edges = pool.list_of([next_edge()])
+  _ = pool.reserve(edit edges, count - 1) catch full {
+    pool.clear(edit edges)
+    fail full
+  }
+
+  for _ in 1..count { pool.append(edit edges, next_edge()) }
+  edges
+}
+
+test "a node is loaded whole, or leaves nothing in the pool" {
+  first: u32 = each(5, 1 << 31)
+  count = each(0, 1, 2, 1000)
+  var pool = Pool.new(max_bytes: 2 * 4096), next = first
+  expect load_node(edit pool, 5000, () => first) fails Full {}
+  expect pool.used_bytes() == 0
+
+  edges = load_node(edit pool, count, () => replace(edit next, next + 1))
+  expect pool.values(edges) == List.filled_by(count, i => first + u32(i))
+}
