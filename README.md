@@ -136,17 +136,16 @@ The first two memory figures are measured peaks, and the third adds up what the 
 
 ## What's proved, and what's tested
 These are proved of the pool's own calls, for any number of lists of any length, and any `max_bytes`:
-- **Lists keep their values and order.** After any calls on a new pool, each list reads as a plain list would that was given the same calls. `remove` and `pop` return the right entry, and a call leaves the other lists' values and blocks alone.
-- **A call on a whole list gives what it would on a plain list,** and those calls are among the "any calls" above. `filter` and `drop_repeats` return how many entries went. The list's block follows the rules below for one that grows or is cut down, by the result alone, and one whose length stays the same keeps its block.
+- **Lists keep their values and order.** After any calls on a new pool, including `reserve` and the calls on a whole list, each list reads as a plain list would that was given the same calls. `remove` and `pop` return the right entry, `filter` and `drop_repeats` return how many went, and a call leaves the other lists' values and blocks alone.
 - **`filter` and `rewrite` ask once for each entry, first to last,** even in a rewrite that's refused.
 - **A union, intersection or difference reports a change just when the entries changed,** and otherwise the list stays where it is. It only returns if both lists are sets, and the result is one. A union has just the values that were in either.
-- **Reserving changes no list's values or order,** whether or not it's refused, and it's among the "any calls" too. It returns the room that's left in the list's block, which is at least what you asked for unless the list is empty. It only moves a list that lacks that room, and then to the smallest block that has it.
-- **Reserved room is there when you need it.** Whatever calls follow, on any lists, one that adds within the reported room isn't refused and doesn't move the list, so long as that list hasn't got shorter.
-- **Blocks in use never overlap,** even when pages go from one size class to another. Every page has a valid class, and its two tables agree on it.
-- **A call that's refused changes no list.** It's only refused if a list needs a new block, and the region is near its limit: within a page, or within eight bytes for each entry that the list would have, or have room reserved for. Reserving past 2^30 entries is always refused.
-- **The region never grows past `max_bytes`.**
+- **`reserve` returns the room that's left in the list's block.** That's at least what you asked for, unless the list is empty. It only moves a list that lacks the room, and then to the smallest block that has it. Reserving past 2^30 entries is always refused.
+- **Reserved room is there when you need it.** Adding within the reported room is never refused and never moves the list, whatever happens to other lists, so long as this one hasn't got shorter.
+- **Blocks in use never overlap,** even when pages go from one size class to another. Every page has a valid class, and the pool's records of it agree.
+- **A call that's refused changes no list.** A call is only refused if a list needs a new block and the region is near its limit (see below), or if the list would pass 2^30 entries.
+- **The region never grows past `max_bytes`.** The tables beside it aren't counted.
 - **An empty list has no block,** and nor does a single small value, unless its list already had one or you've reserved room in it. A block that a list leaves is no longer in use.
-- **A block's capacity is a power of two,** from two entries up. A list that grows only moves if it no longer fits, and then to the smallest block that holds it. One that's cut down moves just when it's down to a quarter full, to the smallest block with room for another entry, though it may stay if the pool is nearly full. A list that's split off whole, or joined to an empty one, keeps its block.
+- **A list only moves if it outgrows its block, is cut down to a quarter of it or less, or reserves more room.** One that outgrows its block gets the smallest that holds it. One that's cut down that far gets the smallest with room for another entry, though it may stay if the region is near its limit. A call on a whole list goes by its result alone. A list that's split off whole, or joined to an empty one, keeps its block. Every block's capacity is a power of two, from two entries up.
 - **Adding and removing one entry by turns moves a list at most once,** at any positions, by `replace_range` too, and whether or not the pool refuses some turns. That covers a list with reserved room, but not reserving between the turns. Going between no entry and one large one takes and frees a block each time, but copies nothing, and isn't counted.
 - **Reading a list never panics or hangs,** before or after the freeze.
 - **The freeze keeps each list's values and order,** and each frozen handle leads to its own list, however long that is. The frozen region has just the entries that don't fit in a handle, end to end.
@@ -154,17 +153,18 @@ These are proved of the pool's own calls, for any number of lists of any length,
 The claims are on the calls in listpool.stet and whole_lists.stet, in the terms that promises.stet and sets.stet define, and proved.stet has those about several calls. soundness.stet says what the allocator keeps true.
 
 The proofs stop here:
-- They're about handles that are used with their own pool. Once a pool has been given another's, only the rule about its pages' classes still holds.
+- **"Near its limit" doesn't mean that the pool is full.** It means that the region can't grow by another page, or by eight bytes for each entry that the list would have or reserve room for. The region includes its free blocks, and never shrinks. So once it has reached its limit, the proofs let the pool refuse any new block, or leave a short list in a large one, however many lists you've cleared.
+- They're about handles that are used with their own pool. Once a pool has been given another's, nothing is promised of its lists.
 - They're about calls that return or are refused. That a valid change or a freeze doesn't panic or run forever is only tested. Positions and addresses are checked at run time.
-- The results of `filter` and `rewrite` are proved for a function whose answer depends only on the value. For one that changes your variables, what's proved is what it's asked, and that no other list changes. proved.stet shows each with a function that can give any answers.
-- They say which block a call leaves a list in, and not that it went straight there.
-- They assume std's claims, that work which is shared among the cores has a plain loop's result, and that memory doesn't run out.
+- The results of `filter` and `rewrite` are proved for a function whose answer depends only on the value. For one that changes your variables, what's proved is what it's asked, and that no other list changes.
+- They assume that the standard library keeps its claims, that work which is shared among the cores has a plain loop's result, and that memory doesn't run out.
 
 These are only tested:
-- That a free block is used again, that none is lost, and that free pages do go to another class before a call is refused. So a pool that refused calls while it had free blocks would pass the proofs.
+- That a free block is used again, that none is lost, and that free pages go to another class before a call is refused. A class with many free blocks can hold on to its free pages until more of its lists are cleared, as NOTES.md describes.
+- That a pool whose lists are all cleared takes any list that a new one would. The tests only make that list in one call. One that grows or reserves room can be refused, which is an open bug in REVIEWS.md.
 - That the figures from `used_bytes` and `region_bytes` are exact.
 - That a handle takes four bytes, and that a program doesn't build if it uses a stale one, combines a list with itself, or gives `filter` a test that can fail or reads the pool.
-- That `reserve`, or a call on a whole list, moves the list straight to the block that it ends in.
+- That `reserve`, or a call on a whole list, moves the list at most once. The proofs only say which block it ends in.
 - That the calls on a whole list are quick, and that those other than `sort` make no temporary copy.
 
 tests/model.tests compares the pool with plain lists on generated steps, on sets that overlap, and in a full pool whose pages change class. tests/whole_lists.tests has examples of the calls on a whole list, and test/long_lists.stet checks their time and memory on millions of entries. tests/reserving.tests has examples of reserving. region.tests checks each refusal by a small region against the blocks in use, and test/evicting.stet that clearing lists makes room in a large one. test/life.sh checks the benchmark's answers at full size, test/millions.stet checks five million lists, and slow/largest.stet reserves the longest list, and fills and freezes the whole 8 GiB.
