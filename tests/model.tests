@@ -437,3 +437,31 @@ test "once every list is cleared, a pool has all the room of a new one" (seed: u
   size = 2 << rng.below(10)
   expect fill(edit pool, size).size == limit / (4 * size)
 }
+
+// These lists soon take several pages, so it matters where the free ones are.
+fn long_step(edit rng: random.Rng) -> Step {
+  if rng.below(2) == 0 { return random_step(edit rng) }
+
+  count = rng.below(1 + (1500 >> rng.below(4)))
+  change: Change = if rng.below(3) == 0 { :reserve(count) } else { :extend(7, count) }
+  Step { pick: rng.below(list_count), change }
+}
+
+test "once every list is empty, a pool takes and refuses just what a new one does" (seed: u32) {
+  set_time_limit(120s)
+  var rng = random.new(seed)
+  limit = 4096 * (1 + rng.below(24))
+  var used = Trial.new(limit)
+  endings: List<Change> = [:clear, :truncate(0), :filter(0)]
+  for _ in 0..4 {
+    var fresh = Trial.new(limit)
+    for _ in 0..rng.below(100) {
+      step = long_step(edit rng)
+      expect used.attempt(step.pick, step.change) == fresh.attempt(step.pick, step.change)
+      expect used.pool.used_bytes() == fresh.pool.used_bytes()
+    }
+
+    used.check_lists()
+    for pick in 0..list_count { used.apply(pick, endings[rng.below(endings.size)]) }
+  }
+}
