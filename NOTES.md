@@ -10,7 +10,7 @@
 4. Appending and removing one entry by turns moves a list at most once.
 5. A list costs me a four-byte handle and its block, and it shrinks only once that block is down to a quarter full.
 6. A call that's refused changes no list.
-7. Once I've cleared every list, a pool takes any list that a new one would.
+7. Once I've cleared every list, a pool accepts any run of calls that a new one with the same limit would.
 8. Filter, rewrite, sort, drop repeats, replace a range, union, intersection and difference each leave my list as the same operation would leave a plain list, and change no other list.
 9. A call whose result fits where the list already is never gets refused. So filter, sort, drop repeats, intersection and difference never fail.
 10. A union, intersection or difference reports a change just when the entries changed, and one that changes nothing moves nothing.
@@ -31,6 +31,7 @@
 - For rule 9, the result of reserving includes the room that was asked for.
 - Reserving in an empty list is refused only for more than the longest list's 2^30 entries. Otherwise it reports 0, however full the pool is.
 - In a pool that has no room for a smaller block, a list that's cut down keeps its larger one, and tries again at the next call that makes it shorter. It doesn't get the extra search for room that comes before a refusal.
+- A pool starts afresh when its last block is freed, by any call. It keeps the region's memory, so `region_bytes` doesn't fall.
 - `max_bytes` is in effect rounded down to whole pages, and each size class in use takes at least one page.
 - While the region can grow, a size class gives up its wholly free pages only once it has at least 64 KiB free, and has had one block back for every two that are free since it last did so.
 - Before a call is refused, each class gives up its wholly free pages. One with 64 KiB or more free waits until it has had one block back for every 512 that are free, which it always has by the time that its last list is cleared.

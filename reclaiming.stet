@@ -100,13 +100,13 @@ fn Region.find_row(self, count: Int) -> Int? {
   claim if result is some(at) { @has_row(at, count) }
 
   // The row so far is from `next` to `end`.
-  var next = @words.size, end = @word_limit
+  var next = @mapped_words(), end = @word_limit
   spec var row_end = @spare_pages.size
   for at, start in reverse @spare_pages {
     invariant every i in at..row_end { @spare_pages[i] == next + (i - at) * page_words }
     invariant end == next + (row_end - at) * page_words
       or (row_end == @spare_pages.size
-        and next + (row_end - at) * page_words == @words.size
+        and next + (row_end - at) * page_words == @mapped_words()
         and end == @word_limit)
 
     if Int(start) + page_words != next {

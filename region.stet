@@ -63,6 +63,7 @@ const sweep_words = 16 * page_words
 pub const large_mask = 255
 
 pub type Region {
+  // These are kept when the region starts afresh, so they can run on past the last page.
   pub words: List<u32> = [],
 
   // For each page, the first block of the run that it's part of.
@@ -88,6 +89,9 @@ pub type Region {
 
   // Where a sweep counts each page's free blocks. At other times they're all 0.
   tallies: List<u16> = [],
+
+  // How many blocks are in use.
+  lent_count: Int = 0,
   pub readonly word_limit: Size,
   pub readonly loans: ProofOnly<Loans> = proof_only(Loans.new()),
 } where words.size <= max_words
@@ -105,9 +109,12 @@ pub fn Region.new(word_limit: Size) -> Region {
   Region { word_limit }
 }
 
+// The words that have been divided into pages.
+pub fn Region.mapped_words(self) -> Int { @runs.size * page_words }
+
 // The words in blocks that aren't free.
 pub fn Region.used_words(self) -> Size {
-  var used = @words.size - @spare_pages.size * page_words
+  var used = @mapped_words() - @spare_pages.size * page_words
   for class, starts in @free { used -= starts.size << class }
   used
 }
@@ -180,12 +187,16 @@ pub inline fn Region.take_free(edit self, class: SizeClass) -> Block? {
   }
 
   block = Block.of(try @free[class].pop(), class)
+  @lent_count += 1
   @loans = proof_only(@loans.marked(block, block))
   proof if (old self).is_sound() { lending_is_sound(old self, self, class, block) }
   block
 }
 
-pub inline fn Region.release(edit self, block: Block) { @release_in(block.class(), block) }
+pub inline fn Region.release(edit self, block: Block) {
+  @release_in(block.class(), block)
+  if @lent_count == 0 { @start_afresh() }
+}
 
 inline fn Region.release_in(edit self, class: SizeClass, block: Block) {
   proved require size_class.capacity(class) == block.capacity()
@@ -197,10 +208,23 @@ inline fn Region.release_in(edit self, class: SizeClass, block: Block) {
 
   @free[class].push(block.start)
   @release_counts[class] += 1
+  @lent_count -= 1
   @loans = proof_only(@loans.marked(block, none))
   proof if (old self).is_sound() and (old self).has_lent(block) {
     releasing_is_sound(old self, self, class, block)
   }
+}
+
+// Forgets every page, so that later blocks go just where they would in a new region. The memory is
+// kept, since a caller may empty the region again and again.
+fn Region.start_afresh(edit self) {
+  @runs.clear()
+  @masks.clear()
+  for edit starts in @free { starts.clear() }
+  @spare_pages.clear()
+  @rowless_class = none
+  @release_counts.fill(0)
+  @tallies.clear()
 }
 
 // Moves a block's first words to a new one, and returns where that starts. If there's no room for
@@ -322,10 +346,10 @@ fn Region.grow(edit self, class: SizeClass) -> Block? {
       and @has_swapped(old self, none, none)
   }
 
-  run = Block.of(u32(@words.size), class)
-  if @words.size + run.run_words() > @word_limit { return none }
+  run = Block.of(u32(@mapped_words()), class)
+  if run.start + run.run_words() > @word_limit { return none }
 
-  @words.grow_by(run.run_words(), 0)
+  @words.grow_to(run.start + run.run_words(), 0)
   @runs.grow_by(run.run_words() / page_words, run)
   @masks.grow_by(run.run_words() / page_words, run.short_mask())
   proof if (old self).is_sound() { growing_is_sound(old self, self, run) }
@@ -333,25 +357,27 @@ fn Region.grow(edit self, class: SizeClass) -> Block? {
 }
 
 // Stacks a run's blocks last to first, so that lists made one after another lie side by side.
-fn stack_blocks(edit starts: List<u32>, run: Block) {
+simd fn stack_blocks(edit starts: List<u32>, run: Block) {
   claim starts.size > old starts.size and starts[..old starts.size] == old starts
   claim if run.start % page_words == 0 { are_blocks_of(starts[old starts.size..], run) }
 
   count = run.run_words() >> run.class()
   starts.grow_by(count, 0)
-  var start = run.start + u32(run.run_words())
   step = u32(run.capacity())
+  last = run.start + u32(run.run_words()) - step
   for done, edit slot in starts.last_items(count) {
     // The blocks get lower, so none is stacked twice.
-    invariant start == run.start + (count - done) * step
-    invariant every at in old starts.size..old starts.size + done { starts[at] >= start }
+    invariant every at in old starts.size..old starts.size + done {
+      starts[at] > last - done * step
+    }
+
     invariant if run.start % page_words == 0 {
       are_blocks_of(starts[old starts.size..old starts.size + done], run)
     }
 
-    start -= step
-    proof nth_starts_block(run, count - done - 1, start)
-    slot = start
+    // Nothing wraps here, as the claim shows, but a guard would stop the loop being vectorized.
+    slot = last -% u32.wrap(done) *% step
+    proof nth_starts_block(run, count - done - 1, slot)
   }
 }
 

@@ -58,10 +58,8 @@ pub spec fn Region.has_lent(self, block: Block) -> Bool {
 // no block is both free and in use, or free twice. Only releasing a block that isn't in use can
 // make this false.
 pub spec fn Region.is_sound(self) -> Bool {
-  @words.size <= @word_limit and @words.size == @mapped_words() and @has_sound_tables()
+  @mapped_words() <= @words.size <= @word_limit and @has_sound_tables()
 }
-
-pub spec fn Region.mapped_words(self) -> Int { @runs.size * page_words }
 
 // The part of that which doesn't need the words, since a freeze goes on without them.
 pub spec fn Region.has_sound_tables(self) -> Bool {

@@ -10,7 +10,7 @@ spec fn Region.has_row(self, at: Int, count: Int) -> Bool {
       spare[i] == spare[at] + (i - at) * page_words
     })
     and (at + count <= spare.size
-      or (spare[at] + (spare.size - at) * page_words == @words.size
+      or (spare[at] + (spare.size - at) * page_words == @mapped_words()
         and spare[at] + count * page_words <= @word_limit))
 }
 
