@@ -1,5 +1,6 @@
 // Checks that large pools use their free space again, and how long that takes.
-import listpool { Handle, Pool }
+import listpool { Full, Handle, Pool }
+import random
 import unix { Process }
 
 fn check(holds: Bool, what: Str) {
@@ -20,6 +21,24 @@ fn check_time<E>(what: Str, limit: Duration, work: fn() fails E) fails E {
   check(taken < limit, "{what} takes under {limit}")
 }
 
+fn try_list(edit pool: Pool, values: [u32]) -> Handle? {
+  pool.list_of(values) catch Full(_) { none }
+}
+
+// Makes lists until one is refused. Every entry of a list is that list's number.
+fn fill(edit pool: Pool, size: Size) -> List<Handle> {
+  var lists = List<Handle>()
+  while try_list(edit pool, List.filled(size, u32(lists.size))) is some(list) { lists.push(list) }
+  lists
+}
+
+fn check_kept(pool: Pool, lists: [Handle], size: Size) {
+  for number, list in lists {
+    is_intact = list.is_empty() or pool.values(list) == List.filled(size, u32(number))
+    check(is_intact, "a list that wasn't cleared reads as before")
+  }
+}
+
 fn reuse_a_cleared_pool() {
   var pool = Pool.new(max_bytes: 100 << 20)
   var lists = List.filled_by(1_000_000, _ => pool.list_of([0, 1, 2, 3, 4, 5, 6, 7, 8, 9]))
@@ -36,4 +55,35 @@ fn reuse_a_cleared_pool() {
   check(pool.used_bytes() == 67_108_864, "only that room is in use")
 }
 
-fn main() { reuse_a_cleared_pool() }
+fn evict_for_a_long_list() {
+  var pool = Pool.new(max_bytes: 1 << 30), lists = fill(edit pool, 1000), rng = random.new(1)
+  check(lists.size == 262_144, "each page has a list")
+  var uncleared = List.filled_by(lists.size, number => number)
+  values = List.filled(100_000, u32.max_value())
+  check_time("clearing a list after each refusal of a long one", 5s, () => {
+    while try_list(edit pool, values) is none {
+      pool.clear(edit lists[uncleared.swap_remove(rng.below(uncleared.size))])
+    }
+  })
+
+  check_kept(pool, lists, 1000)
+}
+
+fn fill_among_scattered_pages() {
+  var pool = Pool.new(max_bytes: 1 << 30), lists = fill(edit pool, 1024)
+  for number, edit list in lists {
+    if number < 131_072 or number % 2 == 0 { pool.clear(edit list) }
+  }
+
+  check_time("making long lists among scattered free pages", 2s, () => {
+    check(fill(edit pool, 2048).size == 65_536, "every two free pages in a row take a list")
+  })
+
+  check_kept(pool, lists, 1024)
+}
+
+fn main() {
+  reuse_a_cleared_pool()
+  fill_among_scattered_pages()
+  evict_for_a_long_list()
+}
