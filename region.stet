@@ -8,6 +8,7 @@
 part reclaiming, soundness, proofs/reclaiming, proofs/region
 
 import ./size_class { SizeClass }
+import ./spare_pages { SparePages }
 
 // The region is addressed in words of four bytes, each of which can hold an entry.
 pub const word_bytes = 4
@@ -54,6 +55,9 @@ pub fn Block.class(self) -> SizeClass {
 // The size of a run of blocks like this one.
 fn Block.run_words(self) -> Int { max(@capacity(), page_words) }
 
+// How many pages a run of this class has.
+fn run_pages(class: SizeClass) -> Int { max(size_class.capacity(class) / page_words, 1) }
+
 fn Block.short_mask(self) -> u8 { u8(min(@mask, large_mask)) }
 
 // While the region can grow, a class isn't swept for less than this many free words.
@@ -76,12 +80,8 @@ pub type Region {
   // taking one would often have to wait for memory.
   free: [List<u32>; size_class.max_class + 1] = [[]; size_class.max_class + 1],
 
-  // The starts of pages whose blocks were all free, and that any class can have.
-  spare_pages: List<u32> = [],
-
-  // The smallest class for which those had no row, unless a page has become spare since. It saves
-  // looking again at each refusal.
-  rowless_class: SizeClass? = none,
+  // The pages that any class can have, since their blocks were all free or they're not mapped yet.
+  spare: SparePages = SparePages.new(),
 
   // How many blocks each class has been given back since it was last swept. They pay for its next
   // sweep, which has to look at all of its free blocks.
@@ -114,7 +114,7 @@ pub fn Region.mapped_words(self) -> Int { @runs.size * page_words }
 
 // The words in blocks that aren't free.
 pub fn Region.used_words(self) -> Size {
-  var used = @mapped_words() - @spare_pages.size * page_words
+  var used = @spare.taken_count * page_words
   for class, starts in @free { used -= starts.size << class }
   used
 }
@@ -221,8 +221,7 @@ fn Region.start_afresh(edit self) {
   @runs.clear()
   @masks.clear()
   for edit starts in @free { starts.clear() }
-  @spare_pages.clear()
-  @rowless_class = none
+  @spare.reset()
   @release_counts.fill(0)
   @tallies.clear()
 }
@@ -304,55 +303,44 @@ fn Region.add_run(edit self, class: SizeClass, is_needed: Bool) -> Bool {
     }
   }
 
-  run = @reuse_page(class) else @grow(class) else {
-    if not is_needed { return false }
-    @reclaim(class) else return false
+  has_spare_page = @spare.taken_count < @runs.size
+  if class > page_class or not has_spare_page {
+    if class <= page_class { @sweep_paid() }
+    if is_needed and not @can_grow(class) { @reclaim() }
   }
 
+  run = @take_row(class) else return false
   spec before = self
   stack_blocks(edit @free[class], run)
   proof if (old self).is_sound() { stacking_is_sound(before, self, class, run) }
   true
 }
 
-// Gives a spare page to a class, and returns its first block.
-fn Region.reuse_page(edit self, class: SizeClass) -> Block? {
-  claim @is_like(old self)
-  claim if (old self).is_sound() { @is_sound() }
-  claim if (old self).is_sound() and result is some(run) {
-    run.mask == mask_of(class) and @is_vacant(run)
-  }
-
-  if class > page_class { return none }
-
-  run = Block.of(try @take_spare_page(), class)
-  spec before = self
-  @runs[run.start / page_words] = run
-  @masks[run.start / page_words] = run.short_mask()
-  proof if (old self).is_sound() { relabeling_is_sound(before, self, run) }
-  run
+fn Region.can_grow(self, class: SizeClass) -> Bool {
+  @mapped_words() + run_pages(class) * page_words <= @word_limit
 }
 
-// Adds a run to the region and returns its first block, unless that would pass its limit.
-fn Region.grow(edit self, class: SizeClass) -> Block? {
-  claim if result is none {
-    identical(self, old self) and @lacks_room(size_class.capacity(class))
+// Makes a run of the first row of spare pages that's long enough, and returns its first block. The
+// region grows if the row runs on past its end, unless that would pass its limit.
+fn Region.take_row(edit self, class: SizeClass) -> Block? {
+  claim if (old self).is_sound() { @is_sound() }
+  claim if (old self).is_sound() {
+    if result is some(run) {
+      run.mask == mask_of(class) and @is_vacant(run) and @has_swapped(old self, none, none)
+    } else {
+      @is_like(old self) and @lacks_room(size_class.capacity(class))
+    }
   }
 
-  claim if (old self).is_sound() and result is some(run) {
-    @is_sound()
-      and run.mask == mask_of(class)
-      and @is_vacant(run)
-      and @has_swapped(old self, none, none)
-  }
-
-  run = Block.of(u32(@mapped_words()), class)
-  if run.start + run.run_words() > @word_limit { return none }
-
-  @words.grow_to(run.start + run.run_words(), 0)
-  @runs.grow_by(run.run_words() / page_words, run)
-  @masks.grow_by(run.run_words() / page_words, run.short_mask())
-  proof if (old self).is_sound() { growing_is_sound(old self, self, run) }
+  first = try @spare.take_row(run_pages(class), @word_limit / page_words)
+  run = Block.of(u32(first * page_words), class)
+  end = first + run_pages(class)
+  @words.grow_to(end * page_words, 0)
+  @runs.grow_to(end, run)
+  @masks.grow_to(end, run.short_mask())
+  @runs[first..end].fill(run)
+  @masks[first..end].fill(run.short_mask())
+  proof if (old self).is_sound() { taking_is_sound(old self, self, run) }
   run
 }
 
@@ -381,23 +369,14 @@ simd fn stack_blocks(edit starts: List<u32>, run: Block) {
   }
 }
 
-fn Region.take_spare_page(edit self) -> u32? {
+fn Region.sweep_paid(edit self) {
   claim @is_like(old self)
   claim if (old self).is_sound() { @is_sound() }
-  claim if (old self).is_sound() and result is some(start) {
-    is_idle(start, @runs, @loans)
-      and is_unlisted(@free, @spare_pages, start / page_words, start / page_words + 1)
-  }
 
-  if @spare_pages.is_empty() {
-    for class in 1..=page_class {
-      count = @free[class].size
-      if sweep_words >> class <= count <= 2 * @release_counts[class] { @sweep(class) }
-    }
+  for class in 1..=page_class {
+    count = @free[class].size
+    if sweep_words >> class <= count <= 2 * @release_counts[class] { @sweep(class) }
   }
-
-  proof if (old self).is_sound() { last_spare_is_unlisted(self) }
-  @spare_pages.pop()
 }
 
 // Takes each page whose blocks are all free away from its class, and makes it a spare one.
@@ -408,19 +387,10 @@ fn Region.sweep(edit self, class: SizeClass) {
   claim if (old self).is_sound() { @is_sound() }
 
   @tallies.grow_to(@masks.size, 0)
-  spare_count = @spare_pages.size
-  take_full_pages(edit @free[class], page_words >> class, edit @tallies, edit @spare_pages)
-  if @spare_pages.size > spare_count { @rowless_class = none }
+  var full = List<u32>()
+  take_full_pages(edit @free[class], page_words >> class, edit @tallies, edit full)
+  for start in full { @spare.add(start / page_words, start / page_words + 1) }
   @release_counts[class] = 0
-  proof if (old self).is_sound() {
-    prove every page in 0..@tallies.size {
-      count_in(old @free[class], page) <= page_words >> class
-    } by {
-      page_is_counted(old self, class, page)
-    }
-
-    sweeping_is_sound(old self, self, class)
-  }
 }
 
 // Removes the free blocks that fill a page, and adds those pages to the spare ones.

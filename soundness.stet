@@ -66,8 +66,8 @@ pub spec fn Region.has_sound_tables(self) -> Bool {
   @mapped_words() <= max_words
     and are_whole(@runs)
     and are_lent(@loans, @runs)
-    and are_spare(@spare_pages, @runs, @loans)
-    and are_all_free(@free, @runs, @loans, @spare_pages)
+    and are_spare(@spare, @runs, @loans)
+    and are_all_free(@free, @runs, @loans, @spare)
     and are_zero(@tallies)
 }
 
@@ -165,38 +165,41 @@ spec fn is_lent(loans: Loans, block: Block) -> Bool {
   every address in Int(block.start)..block.end() { loans.at(address) == block }
 }
 
-spec fn are_spare(pages: [u32], runs: [Block], loans: Loans) -> Bool {
+// Whether the pages past the last are spare, and any other spare one is a run by itself with no
+// block in use.
+spec fn are_spare(spare: SparePages, runs: [Block], loans: Loans) -> Bool {
   opaque
-  are_distinct(pages) and every start in pages { is_idle(start, runs, loans) }
-}
-
-// Whether this is the start of a page that's a run by itself, and has no block in use.
-spec fn is_idle(start: u32, runs: [Block], loans: Loans) -> Bool {
-  page = start / page_words
-  start % page_words == 0
-    and page < runs.size
-    and runs[page].mask < page_words
-    and is_unused(loans, start, Int(start) + page_words)
+  (every page: Int { page < runs.size or spare.has(page) }) and every page, run in runs {
+    if spare.has(page) {
+      run.mask < page_words and is_unused(loans, page * page_words, (page + 1) * page_words)
+    }
+  }
 }
 
 spec fn is_unused(loans: Loans, start: Int, end: Int) -> Bool {
   every address in start..end { loans.at(address) is none }
 }
 
-spec fn are_all_free(free: [List<u32>], runs: [Block], loans: Loans, spare: [u32]) -> Bool {
+spec fn are_all_free(free: [List<u32>], runs: [Block], loans: Loans, spare: SparePages) -> Bool {
   opaque
   every class in 0..free.size { are_free(free[class], class, runs, loans, spare) }
 }
 
-spec fn are_free(starts: [u32], class: Int, runs: [Block], loans: Loans, spare: [u32]) -> Bool {
+spec fn are_free(
+  starts: [u32],
+  class: Int,
+  runs: [Block],
+  loans: Loans,
+  spare: SparePages,
+) -> Bool {
   opaque
   are_distinct(starts) and every start in starts { is_free(start, class, runs, loans, spare) }
 }
 
-spec fn is_free(start: u32, class: Int, runs: [Block], loans: Loans, spare: [u32]) -> Bool {
+spec fn is_free(start: u32, class: Int, runs: [Block], loans: Loans, spare: SparePages) -> Bool {
   is_block(runs, start, mask_of(class))
     and loans.at(start) is none
-    and every page in spare { page / page_words != start / page_words }
+    and not spare.has(start / page_words)
 }
 
 spec fn mask_of(class: Int) -> Int {
@@ -219,12 +222,13 @@ spec fn Region.is_vacant(self, run: Block) -> Bool {
   first < @runs.size
     and @runs[first] == run
     and is_unused(@loans, run.start, (first + pages_in(run)) * page_words)
-    and is_unlisted(@free, @spare_pages, first, first + pages_in(run))
+    and is_unlisted(@free, @spare, first, first + pages_in(run))
 }
 
 // Whether no free block or spare page is in these pages.
-spec fn is_unlisted(free: [List<u32>], spare: [u32], first: Int, end: Int) -> Bool {
-  avoids(spare, first, end) and every starts in free { avoids(starts, first, end) }
+spec fn is_unlisted(free: [List<u32>], spare: SparePages, first: Int, end: Int) -> Bool {
+  (every page in first..end { not spare.has(page) })
+    and every starts in free { avoids(starts, first, end) }
 }
 
 spec fn avoids(starts: [u32], first: Int, end: Int) -> Bool {

@@ -97,7 +97,7 @@ fn find_row(tree: [Rows], is_gap: [Bool], count: Int) -> Size? {
 fn mark_range(edit tree: [Rows], edit is_gap: [Bool], first: Int, end: Int, value: Bool) {
   decreases is_gap.size
 
-  if is_gap.size == 1 {
+  if is_gap.size <= 1 {
     is_gap[0] = value
     return
   }

@@ -42,7 +42,7 @@ spec fn has_same_size(before: Region, after: Region) -> Bool {
 spec fn has_same_pages(before: Region, after: Region) -> Bool {
   after.runs == before.runs
     and has_same_size(before, after)
-    and after.spare_pages == before.spare_pages
+    and identical(after.spare, before.spare)
     and after.tallies == before.tallies
 }
 
@@ -62,7 +62,7 @@ proof fn lending_is_sound(before: Region, after: Region, class: SizeClass, block
   claim block.end() <= after.words.size and is_unused(before.loans, block.start, block.end())
   claim every address: Int { before.lent_at(address) != block }
 
-  (runs, spare) = (before.runs, before.spare_pages)
+  (runs, spare) = (before.runs, before.spare)
   prove is_free(before.free[class][after.free[class].size], class, runs, before.loans, spare)
   block_is_in_run(runs, block)
   prove every address in Int(block.start)..block.end() { before.loans.at(address) is none } by {
@@ -89,7 +89,7 @@ proof fn releasing_is_sound(before: Region, after: Region, class: SizeClass, blo
   claim after.is_sound()
   claim every address: Int { (before.lent_at(address) == block) == block.has(address) }
 
-  (runs, spare) = (before.runs, before.spare_pages)
+  (runs, spare) = (before.runs, before.spare)
   prove is_block(runs, block.start, block.mask) and is_lent(before.loans, block)
   prove are_lent(after.loans, runs)
   prove is_free(block.start, class, runs, after.loans, spare)
@@ -111,51 +111,49 @@ proof fn stacking_is_sound(before: Region, after: Region, class: SizeClass, run:
   claim after.is_sound()
 }
 
-// A page that was spare can be given any class of up to a page.
-proof fn relabeling_is_sound(before: Region, after: Region, run: Block) {
-  spec page = run.start / page_words
+// A row of spare pages, including any that the region grows by, can be one run.
+proof fn taking_is_sound(before: Region, after: Region, run: Block) {
+  spec first = Int(run.start) / page_words
+  spec end = first + pages_in(run)
 
-  require before.is_sound(), is_idle(run.start, before.runs, before.loans), run.mask < page_words
-  require is_unlisted(before.free, before.spare_pages, page, page + 1)
-  require after.runs == before.runs.with_item_at(page, run)
-  require has_same_size(before, after), after.free == before.free
-  require after.loans == before.loans, after.spare_pages == before.spare_pages
-  require after.tallies == before.tallies
-
-  claim after.is_sound() and after.is_vacant(run)
-
-  prove are_lent(after.loans, after.runs)
-  prove every class in 0..size_class.max_class + 1 {
-    are_free(after.free[class], class, after.runs, after.loans, after.spare_pages)
-  } by {
-    prove are_free(before.free[class], class, before.runs, before.loans, before.spare_pages)
+  require before.is_sound(), run.start % page_words == 0, first <= before.runs.size
+  require every page in first..end { before.spare.has(page) }
+  require every page: Int {
+    after.spare.has(page) == (before.spare.has(page) and not (first <= page < end))
   }
-}
 
-proof fn growing_is_sound(before: Region, after: Region, run: Block) {
-  require before.is_sound(), run.start == before.words.size, before.runs.is_prefix_of(after.runs)
-  require after.runs.size == before.runs.size + pages_in(run), after.words.size <= after.word_limit
-  require every page in before.runs.size..after.runs.size { after.runs[page] == run }
-  require after.words.size == after.runs.size * page_words, after.free == before.free
-  require after.loans == before.loans, after.spare_pages == before.spare_pages
-  require after.tallies == before.tallies
+  require after.runs.size == max(before.runs.size, end)
+  require every page, other in after.runs {
+    if first <= page < end { other == run } else { other == before.runs.get(page) }
+  }
+
+  require after.mapped_words() <= after.words.size <= after.word_limit
+  require after.free == before.free, after.loans == before.loans, after.tallies == before.tallies
 
   claim after.is_sound() and after.is_vacant(run)
   claim every address: Int {
     before.lent_at(address) is none or 0 <= address < before.words.size
   }
 
+  (runs, loans) = (before.runs, before.loans)
   prove every address: Int {
-    before.lent_at(address) is none or 0 <= address < before.words.size
+    before.lent_at(address) is none or 0 <= address < before.mapped_words()
   } by {
-    lent_block_is_whole(before, address)
+    if loans.at(address) is some(block) { block_is_in_run(runs, block) }
   }
 
+  prove every page in 0..after.runs.size { is_in_run(after.runs, page) } by {
+    if page < runs.size { prove is_in_run(runs, page) }
+  }
+
+  prove are_whole(after.runs)
+  prove are_lent(loans, after.runs)
+  prove are_spare(after.spare, after.runs, loans)
   prove every class in 0..size_class.max_class + 1 {
-    are_free(after.free[class], class, after.runs, after.loans, after.spare_pages)
-      and avoids(after.free[class], before.runs.size, after.runs.size)
+    are_free(after.free[class], class, after.runs, loans, after.spare)
+      and avoids(after.free[class], first, end)
   } by {
-    prove are_free(before.free[class], class, before.runs, before.loans, before.spare_pages)
+    prove are_free(before.free[class], class, runs, loans, before.spare)
   }
 }
 
@@ -169,111 +167,6 @@ proof fn nth_starts_block(run: Block, n: Int, start: u32) {
 
   unfold starts_block(run, start)
   cases run.class()
-}
-
-// A block's position among those of its page.
-spec fn slot_of(start: u32, class: SizeClass) -> Int {
-  opaque
-  (Int(start) % page_words) >> class
-}
-
-proof fn slots_differ(class: SizeClass, run: Block, a: u32, b: u32) {
-  require class <= page_class, run.mask == mask_of(class), a / page_words == b / page_words
-  require starts_block(run, a), starts_block(run, b)
-
-  claim 0 <= slot_of(a, class) < page_words >> class
-  claim a == b or slot_of(a, class) != slot_of(b, class)
-}
-
-// A page has only so many blocks, so if that many are free, none of them is in use.
-proof fn page_is_counted(region: Region, class: SizeClass, page: Int) {
-  require region.is_sound(), class <= page_class
-
-  spec count = count_in(region.free[class], page)
-
-  claim count <= page_words >> class
-  claim if count >= page_words >> class {
-    0 <= page < region.runs.size
-      and region.runs[page].mask == mask_of(class)
-      and avoids(region.spare_pages, page, page + 1)
-      and is_unused(region.loans, page * page_words, (page + 1) * page_words)
-  }
-
-  (runs, loans, spare) = (region.runs, region.loans, region.spare_pages)
-  here = region.free[class].filter(start => start / page_words == page)
-  prove here.size == count and are_distinct(here)
-  prove every start in here {
-    start / page_words == page and is_free(start, class, runs, loans, spare)
-  }
-
-  if count == 0 { return }
-
-  run = runs[here[0] / page_words]
-
-  prove every j in 0..here.size {
-    every i in 0..j { slot_of(here[i], class) != slot_of(here[j], class) }
-  } by {
-    slots_differ(class, run, here[i], here[j])
-  }
-
-  pigeonhole_in_range(here, start => slot_of(start, class), 0, page_words >> class)
-  if count < page_words >> class { return }
-
-  prove every address in page * page_words..(page + 1) * page_words {
-    loans.at(address) is none
-  } by {
-    if loans.at(address) is some(block) {
-      prove is_block(runs, block.start, block.mask) and is_lent(loans, block) and block.has(address)
-      block_is_in_run(runs, block)
-      prove is_in_run(runs, block.start / page_words)
-      slots_differ(class, run, block.start, block.start)
-      if here.first_where(start => slot_of(start, class) == slot_of(block.start, class))
-          is some(start) {
-        slots_differ(class, run, start, block.start)
-      }
-    }
-  }
-}
-
-proof fn sweeping_is_sound(before: Region, after: Region, class: SizeClass) {
-  spec blocks_in_page = page_words >> class
-  spec swept = before.free[class]
-
-  require before.is_sound(), class <= page_class, has_same_free(before, after, class)
-  require after.runs == before.runs, has_same_size(before, after)
-  require after.loans == before.loans,
-    are_zero(after.tallies),
-    after.tallies.size >= after.runs.size
-  require before.spare_pages.is_prefix_of(after.spare_pages)
-  require are_pages_with(
-    after.spare_pages[before.spare_pages.size..],
-    blocks_in_page,
-    swept,
-    after.tallies.size,
-  )
-  require every start in after.free[class] {
-    swept.has(start) and count_in(swept, start / page_words) < blocks_in_page
-  }
-
-  require if are_distinct(swept) { are_distinct(after.free[class]) }
-
-  claim after.is_sound()
-
-  (runs, loans, spare) = (before.runs, before.loans, before.spare_pages)
-  added = after.spare_pages[spare.size..]
-  prove every start in added {
-    is_idle(start, runs, loans)
-      and runs[start / page_words].mask == mask_of(class)
-      and avoids(spare, start / page_words, start / page_words + 1)
-  } by {
-    page_is_counted(before, class, start / page_words)
-  }
-
-  prove every other in 0..size_class.max_class + 1 {
-    are_free(after.free[other], other, runs, loans, after.spare_pages)
-  } by {
-    prove are_free(before.free[other], other, runs, loans, spare)
-  }
 }
 
 // Each page of a block in use has its mask, and its start has none of the short mask's bits.
@@ -299,31 +192,4 @@ proof fn offset_is_masked(block: Block, mask: u32, address: u32) {
   require mask == min(block.mask, large_mask), block.start & mask == 0, block.has(address)
 
   claim block.is_found_by(address, mask)
-}
-
-// Once the last spare page is taken, nothing else leads to it.
-proof fn last_spare_is_unlisted(region: Region) {
-  spec spare = region.spare_pages
-
-  require region.is_sound()
-
-  claim if spare.last() is some(start) {
-    is_idle(start, region.runs, region.loans)
-      and is_unlisted(
-        region.free,
-        spare[..spare.size - 1],
-        start / page_words,
-        start / page_words + 1,
-      )
-      and are_spare(spare[..spare.size - 1], region.runs, region.loans)
-      and are_all_free(region.free, region.runs, region.loans, spare[..spare.size - 1])
-  }
-
-  if spare.is_empty() { return }
-
-  page = spare[spare.size - 1] / page_words
-  prove every class in 0..size_class.max_class + 1 {
-    avoids(region.free[class], page, page + 1)
-      and are_free(region.free[class], class, region.runs, region.loans, spare[..spare.size - 1])
-  }
 }
