@@ -82,8 +82,27 @@ fn fill_among_scattered_pages() {
   check_kept(pool, lists, 1024)
 }
 
+fn join_in_pairs() {
+  count = 4_194_304
+  var pool = Pool.new(), step = 1
+  var lists = List.filled_by(count, i => pool.list_of(List.filled_by(16, at => u32(16 * i + at))))
+  while step < count {
+    for i in 0..count by 2 * step {
+      lists.edit_two(i, i + step, (edit list, edit other) => pool.join(edit list, edit other))
+    }
+
+    step *= 2
+  }
+
+  for at, value in pool.values(lists[0]) { check(value == at, "joining keeps the order") }
+  check(pool.values(lists[0]).size == 16 * count, "one list has every entry")
+  Console.print("the region after joining 256 MiB in pairs: {pool.region_bytes() >> 20} MiB")
+  check(pool.region_bytes() <= 1 << 30, "that's at most four times the list")
+}
+
 fn main() {
   reuse_a_cleared_pool()
   fill_among_scattered_pages()
   evict_for_a_long_list()
+  join_in_pairs()
 }

@@ -19,3 +19,36 @@ test "a list that was made in one call and cleared can be made again by appendin
   for value in numbers(0, 5000) { pool.append(edit list, value) }
   expect pool.values(list) == numbers(0, 5000)
 }
+
+// Makes lists of 16 entries, and joins them in pairs, round after round, until one is left.
+fn join_in_pairs(edit pool: Pool, count: Size) -> Handle {
+  var lists = List.filled_by(count, i => pool.list_of(numbers(16 * i, 16))), step = 1
+  while step < count {
+    for i in 0..count by 2 * step {
+      lists.edit_two(i, i + step, (edit list, edit other) => pool.join(edit list, edit other))
+    }
+
+    step *= 2
+  }
+
+  lists[0].take()
+}
+
+test "joining lists in pairs takes at most four times their memory" {
+  var pool = Pool.new(), list = join_in_pairs(edit pool, 65_536)
+  expect pool.values(list) == numbers(0, 1_048_576) and pool.used_bytes() == 4_194_304
+  expect pool.region_bytes() <= 16 << 20
+}
+
+test "joining them again and again doesn't make the region keep growing" {
+  set_time_limit(120s)
+  var pool = Pool.new()
+  (kept, expected) = (pool.list_of([1, 2]), numbers(0, 1_048_576))
+  for _ in 0..20 {
+    var list = join_in_pairs(edit pool, 65_536)
+    expect pool.values(list) == expected and pool.region_bytes() <= 24 << 20
+    pool.clear(edit list)
+  }
+
+  expect pool.values(kept) == [1, 2]
+}
