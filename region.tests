@@ -168,3 +168,31 @@ test "a block is only refused if the blocks in use leave no place for it" (seed:
     expect region.used_words() == held.sum(block => block.capacity())
   }
 }
+
+test "the room that any class has finished with goes to any other before the region grows" {
+  (first, second) = (each(3, 9, 10, 11, 14), each(3, 9, 10, 11, 14))
+  var region = Region.new(max_words)
+  _ = region.allocate(1)
+  blocks = List.filled_by((32 * page_words) >> first, _ => region.allocate(first))
+  for block in blocks { region.release(try block) }
+  for _ in 0..(32 * page_words) >> second { _ = region.allocate(second) }
+  expect region.words.size == 33 * page_words
+}
+
+// Smaller classes can keep a few free pages, so a block of theirs is never released here.
+test "the region only grows if the blocks in use leave no place for the new one" (seed: u32) {
+  var rng = random.new(seed), region = Region.new(max_words), held = List<Block>()
+  for _ in 0..150 {
+    class = page_class - 2 + rng.below(8)
+    page_count = region.words.size / page_words
+    block = try region.allocate(class)
+    expect region.words.size == page_count * page_words
+      or not has_place(page_count, held, 1 << class)
+    held.push(block)
+
+    for _ in 0..rng.below(4) {
+      at = rng.below(held.size)
+      if at < held.size and held[at].class() > page_class { region.release(held.remove(at)) }
+    }
+  }
+}
