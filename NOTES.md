@@ -36,7 +36,7 @@
 - While the region can grow, a size class gives up its wholly free pages only once it has at least 64 KiB free, and has had one block back for every two that are free since it last did so.
 - Before a call is refused, each class gives up its wholly free pages. One with 64 KiB or more free waits until it has had one block back for every 512 that are free, which it always has by the time that its last list is cleared.
 - A class that needs pages gets the lowest row of free ones that's long enough. Finding it takes time for the logarithm of the region's size.
-- Long lists' free blocks are shared only at the limit. Those of several pages are broken up only for a call that would otherwise be refused.
+- Long lists' free blocks are shared whatever the limit. They're broken up into pages when another class of long lists needs a block, or a short list needs a page and no other is free. So a short list can take a page of one, and the next long list then has to go elsewhere.
 - Lists aren't moved to make room. So a pool can be `Full` while its free space is in partly used pages, or has no row of pages that's long enough.
 - `max_bytes` limits the region, and not the tables beside it.
 - The region's bytes are held as 32-bit words, so that a list can be lent as a slice.

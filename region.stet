@@ -60,9 +60,6 @@ fn run_pages(class: SizeClass) -> Int { max(size_class.capacity(class) / page_wo
 
 fn Block.short_mask(self) -> u8 { u8(min(@mask, large_mask)) }
 
-// While the region can grow, a class isn't swept for less than this many free words.
-const sweep_words = 16 * page_words
-
 // Stands for this mask and all the larger ones, which don't fit in a byte.
 pub const large_mask = 255
 
@@ -157,7 +154,7 @@ pub inline fn Region.block_at(self, address: u32) -> Block? {
   Block { start: address - ((address - run.start) & run.mask), mask: run.mask }
 }
 
-// Returns none if there's no room for such a block. Room is only reclaimed for one that's needed.
+// Returns none if there's no room for such a block. A full region looks harder if it's needed.
 pub inline fn Region.allocate(edit self, class: SizeClass, is_needed: Bool = true) -> Block? {
   claim if (old self).is_sound() { @is_sound() }
   claim if (old self).is_sound() {
@@ -291,8 +288,7 @@ fn Region.copy_many(edit self, from: Size, to: Size, count: Size) {
   @words.copy_items(from, to, count)
 }
 
-// Gives a class a run of free blocks, or returns false if there's no room for one. Blocks of
-// several pages are only broken up as a last resort, since that could make the region grow later.
+// Gives a class a run of free blocks, or returns false if there's no room for one.
 fn Region.add_run(edit self, class: SizeClass, is_needed: Bool) -> Bool {
   claim if (old self).is_sound() { @is_sound() }
   claim if (old self).is_sound() {
@@ -303,21 +299,12 @@ fn Region.add_run(edit self, class: SizeClass, is_needed: Bool) -> Bool {
     }
   }
 
-  has_spare_page = @spare.taken_count < @runs.size
-  if class > page_class or not has_spare_page {
-    if class <= page_class { @sweep_paid() }
-    if is_needed and not @can_grow(class) { @reclaim() }
-  }
-
+  @reclaim(class, is_needed)
   run = @take_row(class) else return false
   spec before = self
   stack_blocks(edit @free[class], run)
   proof if (old self).is_sound() { stacking_is_sound(before, self, class, run) }
   true
-}
-
-fn Region.can_grow(self, class: SizeClass) -> Bool {
-  @mapped_words() + run_pages(class) * page_words <= @word_limit
 }
 
 // Makes a run of the first row of spare pages that's long enough, and returns its first block. The
@@ -366,16 +353,6 @@ simd fn stack_blocks(edit starts: List<u32>, run: Block) {
     // Nothing wraps here, as the claim shows, but a guard would stop the loop being vectorized.
     slot = last -% u32.wrap(done) *% step
     proof nth_starts_block(run, count - done - 1, slot)
-  }
-}
-
-fn Region.sweep_paid(edit self) {
-  claim @is_like(old self)
-  claim if (old self).is_sound() { @is_sound() }
-
-  for class in 1..=page_class {
-    count = @free[class].size
-    if sweep_words >> class <= count <= 2 * @release_counts[class] { @sweep(class) }
   }
 }
 

@@ -190,9 +190,9 @@ test "the region only grows if the blocks in use leave no place for the new one"
       or not has_place(page_count, held, 1 << class)
     held.push(block)
 
-    for _ in 0..rng.below(4) {
+    for _ in 0..min(rng.below(4), held.size) {
       at = rng.below(held.size)
-      if at < held.size and held[at].class() > page_class { region.release(held.remove(at)) }
+      if held[at].class() > page_class { region.release(held.remove(at)) }
     }
   }
 }

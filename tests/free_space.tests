@@ -52,3 +52,19 @@ test "joining them again and again doesn't make the region keep growing" {
 
   expect pool.values(kept) == [1, 2]
 }
+
+test "short lists that break up a long one's block don't make the region keep growing" {
+  (short_size, long_size) = (each(2, 1000, 3000), each(5000, 100_000))
+  var pool = Pool.new(), short = pool.list_of([1, 2]), early_bytes = 0
+  for round in 0..200 {
+    var long = pool.list_of([1])
+    _ = pool.reserve(edit long, long_size)
+    pool.clear(edit long)
+
+    var last = replace(edit short, pool.list_of(numbers(round, short_size)))
+    pool.clear(edit last)
+    if round == 10 { early_bytes = pool.region_bytes() }
+  }
+
+  expect pool.region_bytes() == early_bytes
+}
