@@ -100,9 +100,26 @@ fn join_in_pairs() {
   check(pool.region_bytes() <= 1 << 30, "that's at most four times the list")
 }
 
+fn clear_after_a_refusal(cleared_count: Size) {
+  var pool = Pool.new(max_bytes: 64 << 20), lists = fill(edit pool, 2)
+  check(lists.size == 8_388_608, "each page has 512 lists")
+  for number, edit list in lists {
+    if number % 512 != 0 { pool.clear(edit list) }
+  }
+
+  check(try_list(edit pool, [1, 2, 3]) is none, "a list is refused while every page has another")
+  for page in 0..cleared_count { pool.clear(edit lists[512 * page]) }
+  list = try_list(edit pool, [1, 2, 3]) else panic("a short list was refused among free pages")
+  check(pool.values(list) == [1, 2, 3], "the new list has its entries")
+  check(pool.used_bytes() == 8 * (16_384 - cleared_count) + 16, "only the lists' blocks are in use")
+  check_kept(pool, lists, 2)
+}
+
 fn main() {
   reuse_a_cleared_pool()
   fill_among_scattered_pages()
   evict_for_a_long_list()
   join_in_pairs()
+  clear_after_a_refusal(16_000)
+  clear_after_a_refusal(2000)
 }
