@@ -196,3 +196,37 @@ test "the region only grows if the blocks in use leave no place for the new one"
     }
   }
 }
+
+// The region is large enough for a class to put off its sweeps. One block is left on each page, so
+// that a few releases can then empty many pages.
+test "a short block is only refused if at most a sixteenth of the pages are unused" (seed: u32) {
+  set_time_limit(120s)
+  var rng = random.new(seed), held = List<Block>()
+  page_count = 17 + rng.below(48)
+  var region = Region.new(page_count * page_words)
+  for _ in 0..3 {
+    classes = List.filled_by(1 + rng.below(3), _ => 1 + rng.below(1 + rng.below(page_class + 2)))
+    while region.allocate(classes[rng.below(classes.size)]) is some(block) { held.push(block) }
+    for block in held.filter(block => block.start % page_words != 0) { region.release(block) }
+    held.retain(block => block.start % page_words == 0)
+
+    for _ in 0..20 {
+      class = 1 + rng.below(page_class)
+      while region.allocate(class) is some(block) { held.push(block) }
+
+      var used_pages = Set<Int>()
+      for block in held {
+        for page in block.start / page_words..end_of(block).ceil_div(page_words) {
+          used_pages.add(page)
+        }
+      }
+
+      expect 16 * (page_count - used_pages.size) <= page_count
+      for block in held.filter(block => block.start % page_words != 0) { region.release(block) }
+      held.retain(block => block.start % page_words == 0)
+      for _ in 0..min(rng.below(10), held.size) {
+        region.release(held.remove(rng.below(held.size)))
+      }
+    }
+  }
+}
