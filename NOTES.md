@@ -16,6 +16,8 @@
 10. A union, intersection or difference reports a change just when the entries changed, and one that changes nothing moves nothing.
 11. Reserving changes no list's values or order, whether or not it's refused.
 12. Once reserving has reported room for some entries, adding up to that many never moves the list and is never refused, whatever happens to other lists, so long as this one hasn't got shorter meanwhile.
+13. A block of a page or less is never refused while over a sixteenth of the region's pages are wholly free.
+14. However free space is used again, no list's values or order change, and reserved room stays reserved.
 
 ## Other rules
 - Entries are 32 bits, and a value is small if it's below 2^31.
@@ -33,8 +35,8 @@
 - In a pool that has no room for a smaller block, a list that's cut down keeps its larger one, and tries again at the next call that makes it shorter. It doesn't get the extra search for room that comes before a refusal.
 - A pool starts afresh when its last block is freed, by any call. It keeps the region's memory, so `region_bytes` doesn't fall.
 - `max_bytes` is in effect rounded down to whole pages, and each size class in use takes at least one page.
-- While the region can grow, a size class gives up its wholly free pages only once it has at least 64 KiB free, and has had one block back for every two that are free since it last did so.
-- Before a call is refused, each class gives up its wholly free pages. One with 64 KiB or more free waits until it has had one block back for every 512 that are free, which it always has by the time that its last list is cleared.
+- While the region can grow, a size class gives up its wholly free pages only once it has at least 64 KiB free. It also waits until those pages are a sixteenth of its free space, or it has had one block back for every two that are free since it last did so.
+- Before a call is refused, each class gives up its wholly free pages if they're a sixteenth of its free space, or if it has had one block back for every 512 that are free since it last did so.
 - A class that needs pages gets the lowest row of free ones that's long enough. Finding it takes time for the logarithm of the region's size.
 - Long lists' free blocks are shared whatever the limit. They're broken up into pages when another class of long lists needs a block, or a short list needs a page and no other is free. So a short list can take a page of one, and the next long list then has to go elsewhere.
 - Lists aren't moved to make room. So a pool can be `Full` while its free space is in partly used pages, or has no row of pages that's long enough.

@@ -4,9 +4,12 @@ part of region
 // While the region can grow, a class isn't swept for less than this many free words.
 const sweep_words = 16 * page_words
 
-// How many free blocks a release pays for a sweep to look at, once the region can't grow. No page
-// has more, so a class that has no block in use has always paid.
+// How many free blocks a release pays for a sweep to look at, once the region can't grow.
 const blocks_per_release = page_words / 2
+
+// How many pages' worth of free blocks each idle page pays for. So a class that isn't swept before
+// a refusal has under a sixteenth of its pages idle.
+const pages_per_idle_page = 16
 
 // Makes spare pages for a class that needs a run.
 fn Region.reclaim(edit self, class: SizeClass, is_needed: Bool) {
@@ -32,9 +35,28 @@ fn Region.has_page_for(self, class: SizeClass) -> Bool {
 // A sweep looks at all of a class's free blocks, so it has to be paid for. Even at the limit, a
 // caller may clear one list after each refusal.
 fn Region.should_sweep(self, class: SizeClass, is_last_resort: Bool) -> Bool {
-  (count, releases) = (@free[class].size, @release_counts[class])
-  if count < sweep_words >> class { return is_last_resort and releases > 0 }
-  count <= releases * if is_last_resort { blocks_per_release } else { 2 }
+  (count, idle_count) = (@free[class].size, @idle_counts[class])
+  if idle_count == 0 or (count < sweep_words >> class and not is_last_resort) { return false }
+
+  count <= (pages_per_idle_page * idle_count * page_words) >> class
+    or count <= @release_counts[class] * if is_last_resort { blocks_per_release } else { 2 }
+}
+
+// Takes each page that has no block in use away from its class, and makes it a spare one.
+fn Region.sweep(edit self, class: SizeClass) {
+  proved require class <= page_class
+
+  claim @is_like(old self)
+  claim if (old self).is_sound() { @is_sound() }
+
+  for start in @free[class] {
+    page = start / page_words
+    if @lent_counts[page] == 0 and start % page_words == 0 { @spare.add(page, page + 1) }
+  }
+
+  @free[class].retain(start => @lent_counts[start / page_words] > 0)
+  @idle_counts[class] = 0
+  @release_counts[class] = 0
 }
 
 // Makes spare pages of every free block that has several.
@@ -60,5 +82,6 @@ fn Region.break_up_last(edit self, class: SizeClass) {
   @runs[first..first + count].copy_from(pages)
   @masks[first..first + count].fill(large_mask)
   @spare.add(first, first + count)
+  @idle_counts[class] -= 1
   proof if (old self).is_sound() { breaking_is_sound(old self, self, class, block) }
 }

@@ -84,11 +84,12 @@ pub type Region {
   // sweep, which has to look at all of its free blocks.
   release_counts: [Int; size_class.max_class + 1] = [0; size_class.max_class + 1],
 
-  // Where a sweep counts each page's free blocks. At other times they're all 0.
-  tallies: List<u16> = [],
-
-  // How many blocks are in use.
+  // How many blocks are in use, in all and starting on each page.
   lent_count: Int = 0,
+  lent_counts: List<u16> = [],
+
+  // How many of each class's runs have no block in use, which is what a sweep would gain.
+  idle_counts: [Int; size_class.max_class + 1] = [0; size_class.max_class + 1],
   pub readonly word_limit: Size,
   pub readonly loans: ProofOnly<Loans> = proof_only(Loans.new()),
 } where words.size <= max_words
@@ -184,6 +185,9 @@ pub inline fn Region.take_free(edit self, class: SizeClass) -> Block? {
   }
 
   block = Block.of(try @free[class].pop(), class)
+  page = block.start / page_words
+  if @lent_counts[page] == 0 { @idle_counts[class] -= 1 }
+  @lent_counts[page] += 1
   @lent_count += 1
   @loans = proof_only(@loans.marked(block, block))
   proof if (old self).is_sound() { lending_is_sound(old self, self, class, block) }
@@ -206,6 +210,9 @@ inline fn Region.release_in(edit self, class: SizeClass, block: Block) {
   @free[class].push(block.start)
   @release_counts[class] += 1
   @lent_count -= 1
+  page = block.start / page_words
+  @lent_counts[page] -= 1
+  if @lent_counts[page] == 0 { @idle_counts[class] += 1 }
   @loans = proof_only(@loans.marked(block, none))
   proof if (old self).is_sound() and (old self).has_lent(block) {
     releasing_is_sound(old self, self, class, block)
@@ -220,7 +227,8 @@ fn Region.start_afresh(edit self) {
   for edit starts in @free { starts.clear() }
   @spare.reset()
   @release_counts.fill(0)
-  @tallies.clear()
+  @lent_counts.clear()
+  @idle_counts.fill(0)
 }
 
 // Moves a block's first words to a new one, and returns where that starts. If there's no room for
@@ -303,6 +311,7 @@ fn Region.add_run(edit self, class: SizeClass, is_needed: Bool) -> Bool {
   run = @take_row(class) else return false
   spec before = self
   stack_blocks(edit @free[class], run)
+  @idle_counts[class] += 1
   proof if (old self).is_sound() { stacking_is_sound(before, self, class, run) }
   true
 }
@@ -325,6 +334,7 @@ fn Region.take_row(edit self, class: SizeClass) -> Block? {
   @words.grow_to(end * page_words, 0)
   @runs.grow_to(end, run)
   @masks.grow_to(end, run.short_mask())
+  @lent_counts.grow_to(end, 0)
   @runs[first..end].fill(run)
   @masks[first..end].fill(run.short_mask())
   proof if (old self).is_sound() { taking_is_sound(old self, self, run) }
@@ -354,79 +364,4 @@ simd fn stack_blocks(edit starts: List<u32>, run: Block) {
     slot = last -% u32.wrap(done) *% step
     proof nth_starts_block(run, count - done - 1, slot)
   }
-}
-
-// Takes each page whose blocks are all free away from its class, and makes it a spare one.
-fn Region.sweep(edit self, class: SizeClass) {
-  proved require class <= page_class
-
-  claim @is_like(old self)
-  claim if (old self).is_sound() { @is_sound() }
-
-  @tallies.grow_to(@masks.size, 0)
-  var full = List<u32>()
-  take_full_pages(edit @free[class], page_words >> class, edit @tallies, edit full)
-  for start in full { @spare.add(start / page_words, start / page_words + 1) }
-  @release_counts[class] = 0
-}
-
-// Removes the free blocks that fill a page, and adds those pages to the spare ones.
-fn take_full_pages(
-  edit starts: List<u32>,
-  blocks_in_page: Int,
-  edit tallies: [u16],
-  edit spare: List<u32>,
-) {
-  spec is_fair = are_zero(old tallies)
-    and every page in 0..(old tallies).size { count_in(old starts, page) <= blocks_in_page }
-
-  proved require blocks_in_page >= 1
-
-  claim (old spare).is_prefix_of(spare)
-  claim if is_fair { are_zero(tallies) }
-  claim if is_fair {
-    are_pages_with(spare[old spare.size..], blocks_in_page, old starts, tallies.size)
-  }
-
-  claim if is_fair {
-    every start in starts {
-      (old starts).has(start) and count_in(old starts, start / page_words) < blocks_in_page
-    }
-  }
-
-  claim if are_distinct(old starts) { are_distinct(starts) }
-
-  first_new = spare.size
-  for done, start in starts {
-    invariant if is_fair {
-      every page in 0..tallies.size { tallies[page] == count_in(starts[..done], page) }
-    }
-
-    invariant if is_fair {
-      are_pages_with(spare[first_new..], blocks_in_page, starts[..done], tallies.size)
-    }
-
-    page = start / page_words
-    tallies[page] += 1
-    if tallies[page] == blocks_in_page { spare.push(page * page_words) }
-  }
-
-  starts.retain(start => tallies[start / page_words] != blocks_in_page)
-  prove if is_fair {
-    every page in 0..tallies.size {
-      tallies[page] == 0
-        or not avoids(starts, page, page + 1)
-        or not avoids(spare[first_new..], page, page + 1)
-    }
-  }
-
-  clear_tallies(edit tallies, starts)
-  clear_tallies(edit tallies, spare[first_new..])
-}
-
-fn clear_tallies(edit tallies: [u16], starts: [u32]) {
-  claim every page in 0..tallies.size { tallies[page] == 0 or tallies[page] == (old tallies)[page] }
-  claim every start in starts { tallies.get(start / page_words) == 0 }
-
-  for start in starts { tallies[start / page_words] = 0 }
 }

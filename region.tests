@@ -79,15 +79,14 @@ test "a page goes to another class once all of its blocks are free, and not befo
   expect (try region.allocate(8)).start < page_words
 }
 
-test "a sweep that finds no free page refuses, and loses no block" {
+test "a full region with no free page refuses, and loses no block" {
   var region = Region.new(40 * page_words)
   blocks = List.filled_by(40 * 2, _ => region.allocate(9) else panic("there's room"))
   for i in 0..blocks.size by 2 { region.release(blocks[i]) }
   expect region.allocate(3) is none
-  expect region.free[9].size == 40 and region.release_counts[9] == 0
+  expect region.free[9].size == 40 and region.idle_counts[9] == 0
   expect region.used_words() == 20 * page_words
 
-  // What the first sweep counted mustn't be added to what the next one does.
   for i in 1..blocks.size by 2 { region.release(blocks[i]) }
   starts = List.filled_by(40, _ => (region.allocate(10) else panic("a page is free")).start)
   expect starts.sorted() == List.filled_by(40, page => u32(page * page_words))

@@ -68,7 +68,6 @@ pub spec fn Region.has_sound_tables(self) -> Bool {
     and are_lent(@loans, @runs)
     and are_spare(@spare, @runs, @loans)
     and are_all_free(@free, @runs, @loans, @spare)
-    and are_zero(@tallies)
 }
 
 // What a sound region's user can rely on, at any address in a block that's in use.
@@ -212,10 +211,6 @@ spec fn are_distinct(starts: [u32]) -> Bool {
   }
 }
 
-spec fn are_zero(tallies: [u16]) -> Bool {
-  every tally in tallies { tally == 0 }
-}
-
 // Whether a run has its pages, but none of its blocks is in use or free yet.
 spec fn Region.is_vacant(self, run: Block) -> Bool {
   first = Int(run.start) / page_words
@@ -240,19 +235,4 @@ spec fn are_blocks_of(starts: [u32], run: Block) -> Bool {
   are_distinct(starts) and every start in starts {
     run.start <= start < run.start + page_words and starts_block(run, start)
   }
-}
-
-spec fn count_in(starts: [u32], page: Int) -> Int {
-  starts.count(start => start / page_words == page)
-}
-
-// Whether these are the starts of just those pages that have at least `count` of the blocks.
-spec fn are_pages_with(pages: [u32], count: Int, starts: [u32], page_count: Int) -> Bool {
-  are_distinct(pages)
-    and (every start in pages {
-      start % page_words == 0 and count_in(starts, start / page_words) >= count
-    })
-    and every page in 0..page_count {
-      count_in(starts, page) < count or any start in pages { start / page_words == page }
-    }
 }

@@ -32,7 +32,7 @@ proof fn breaking_is_sound(before: Region, after: Region, class: SizeClass, bloc
   require before.is_sound(), class > page_class, block.mask == mask_of(class)
   require has_same_size(before, after), has_same_free(before, after, class)
   require before.free[class] == after.free[class] + [block.start]
-  require after.loans == before.loans, after.tallies == before.tallies
+  require after.loans == before.loans
   require after.runs.size == before.runs.size
   require every page, run in after.runs {
     if first <= page < end {

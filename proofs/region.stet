@@ -43,7 +43,6 @@ spec fn has_same_pages(before: Region, after: Region) -> Bool {
   after.runs == before.runs
     and has_same_size(before, after)
     and identical(after.spare, before.spare)
-    and after.tallies == before.tallies
 }
 
 spec fn has_same_free(before: Region, after: Region, but: Int) -> Bool {
@@ -128,7 +127,7 @@ proof fn taking_is_sound(before: Region, after: Region, run: Block) {
   }
 
   require after.mapped_words() <= after.words.size <= after.word_limit
-  require after.free == before.free, after.loans == before.loans, after.tallies == before.tallies
+  require after.free == before.free, after.loans == before.loans
 
   claim after.is_sound() and after.is_vacant(run)
   claim every address: Int {

@@ -6,7 +6,7 @@ import random
 
 const max_bytes = 1 << 30
 
-// Each turnover takes about a tenth of a second.
+// Each turnover takes under a second.
 const time_limit = 5s
 
 type Order = first_to_last | last_to_first | evens_first | shuffled
