@@ -205,6 +205,18 @@ pub proof fn others_are_kept(before: Pool, after: Pool, was: Handle, now: Handle
   require after.has_changed_only(before, was, now), before.owns(other), before.are_apart(other, was)
 
   claim after.has_kept(before, other) and after.are_apart(other, now)
+
+  // Each word of the other list's block is as it was. Saying so saves a long search.
+  if before.block_of(other) is some(block) {
+    prove every address in Int(block.start)..block.end() {
+      before.region.other_at(address, before.block_of(was)) == block
+        and after.region.other_at(address, after.block_of(now)) == block
+        and after.region.words.get(address) == before.region.words.get(address)
+    }
+
+    prove after.region.other_at(block.end() - 1, after.block_of(now)) == block
+    prove after.region.has_lent(block)
+  }
 }
 
 // So does a call that changes two.

@@ -49,7 +49,19 @@ fn Region.sweep(edit self, class: SizeClass) {
   claim @is_like(old self)
   claim if (old self).is_sound() { @is_sound() }
 
-  for start in @free[class] {
+  spec is_fair = (old self).is_sound()
+  prove if is_fair {
+    @spare.is_valid() and are_free(@free[class], class, @runs, @loans, @spare)
+  }
+
+  for done, start in @free[class] {
+    invariant if is_fair {
+      @spare.is_valid() and every page: Int {
+        @spare.has(page)
+          == ((old @spare).has(page) or is_swept(@free[class][..done], @lent_counts, page))
+      }
+    }
+
     page = start / page_words
     if @lent_counts[page] == 0 and start % page_words == 0 { @spare.add(page, page + 1) }
   }
@@ -57,6 +69,7 @@ fn Region.sweep(edit self, class: SizeClass) {
   @free[class].retain(start => @lent_counts[start / page_words] > 0)
   @idle_counts[class] = 0
   @release_counts[class] = 0
+  proof if is_fair { sweeping_is_sound(old self, self, class) }
 }
 
 // Makes spare pages of every free block that has several.

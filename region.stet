@@ -195,7 +195,16 @@ pub inline fn Region.take_free(edit self, class: SizeClass) -> Block? {
 }
 
 pub inline fn Region.release(edit self, block: Block) {
+  spec is_fair = (old self).is_sound() and (old self).has_lent(block)
+
+  claim @words == old @words
+  claim if is_fair { @is_sound() and @has_swapped(old self, block, none) }
+
+  // Whatever it held before, a region with no block in use is like a new one.
+  claim if is_fair and every address: Int { @lent_at(address) is none } { @is_fresh() }
+
   @release_in(block.class(), block)
+  proof if is_fair { count_tells_if_unused(self) }
   if @lent_count == 0 { @start_afresh() }
 }
 
@@ -222,6 +231,12 @@ inline fn Region.release_in(edit self, class: SizeClass, block: Block) {
 // Forgets every page, so that later blocks go just where they would in a new region. The memory is
 // kept, since a caller may empty the region again and again.
 fn Region.start_afresh(edit self) {
+  proved require @lent_count == 0
+
+  claim @is_like(old self) and @is_fresh()
+  claim if (old self).is_sound() { @is_sound() }
+
+  proof if @is_sound() { count_tells_if_unused(self) }
   @runs.clear()
   @masks.clear()
   for edit starts in @free { starts.clear() }
@@ -328,6 +343,7 @@ fn Region.take_row(edit self, class: SizeClass) -> Block? {
     }
   }
 
+  prove if @is_sound() { @spare.is_valid() and @spare.top <= @runs.size }
   first = try @spare.take_row(run_pages(class), @word_limit / page_words)
   run = Block.of(u32(first * page_words), class)
   end = first + run_pages(class)

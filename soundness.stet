@@ -68,6 +68,13 @@ pub spec fn Region.has_sound_tables(self) -> Bool {
     and are_lent(@loans, @runs)
     and are_spare(@spare, @runs, @loans)
     and are_all_free(@free, @runs, @loans, @spare)
+    and @lent_counts.size == @runs.size
+    and are_counted(@lent_count, @lent_counts, @loans)
+}
+
+// Whether the region is just like a new one, but for the words that it has kept.
+pub spec fn Region.is_fresh(self) -> Bool {
+  identical(self, Region { words: @words, word_limit: @word_limit, loans: @loans })
 }
 
 // What a sound region's user can rely on, at any address in a block that's in use.
@@ -168,7 +175,7 @@ spec fn is_lent(loans: Loans, block: Block) -> Bool {
 // block in use.
 spec fn are_spare(spare: SparePages, runs: [Block], loans: Loans) -> Bool {
   opaque
-  (every page: Int { page < runs.size or spare.has(page) }) and every page, run in runs {
+  spare.is_valid() and spare.top <= runs.size and every page, run in runs {
     if spare.has(page) {
       run.mask < page_words and is_unused(loans, page * page_words, (page + 1) * page_words)
     }
@@ -209,6 +216,31 @@ spec fn are_distinct(starts: [u32]) -> Bool {
   every j in 0..starts.size {
     every i in 0..j { starts[i] != starts[j] }
   }
+}
+
+// Whether these are how many blocks are in use, in all and starting on each page.
+spec fn are_counted(total: Int, counts: [u16], loans: Loans) -> Bool {
+  opaque
+  total == count_lent(loans, 0, max_words) and every page, count in counts {
+    count == count_lent(loans, page * page_words, (page + 1) * page_words)
+  }
+}
+
+// How many of the blocks in use start in this range.
+spec fn count_lent(loans: Loans, start: Int, end: Int) -> Int {
+  opaque
+
+  decreases end - start
+
+  claim result >= 0
+  claim (result == 0) == every address in start..end { not starts_loan(loans, address) }
+
+  if end <= start { return 0 }
+  count_lent(loans, start, end - 1) + Int(starts_loan(loans, end - 1))
+}
+
+spec fn starts_loan(loans: Loans, address: Int) -> Bool {
+  loans.at(address) is some(block) and block.start == address
 }
 
 // Whether a run has its pages, but none of its blocks is in use or free yet.

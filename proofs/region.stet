@@ -45,6 +45,75 @@ spec fn has_same_pages(before: Region, after: Region) -> Bool {
     and identical(after.spare, before.spare)
 }
 
+spec fn has_same_loans(before: Region, after: Region) -> Bool {
+  after.loans == before.loans
+    and after.lent_count == before.lent_count
+    and after.lent_counts == before.lent_counts
+}
+
+// Whether the counts have changed by this much for one block.
+spec fn has_counted(before: Region, after: Region, block: Block, change: Int) -> Bool {
+  after.lent_count == before.lent_count + change
+    and after.lent_counts.size == before.lent_counts.size
+    and every page, count in after.lent_counts {
+      count == before.lent_counts[page] + if page == block.start / page_words { change } else { 0 }
+    }
+}
+
+proof fn count_changes_at(before: Loans, after: Loans, at: Int, start: Int, end: Int) {
+  spec change = Int(starts_loan(after, at)) - Int(starts_loan(before, at))
+
+  require every address: Int {
+    address == at or starts_loan(after, address) == starts_loan(before, address)
+  }
+
+  decreases end - start
+
+  claim count_lent(after, start, end)
+    == count_lent(before, start, end) + if start <= at < end { change } else { 0 }
+
+  if start < end { count_changes_at(before, after, at, start, end - 1) }
+}
+
+// Lending or releasing a block only changes the counts that its start is in.
+proof fn counting_is_right(before: Region, after: Region, block: Block, change: Int) {
+  spec at = Int(block.start)
+
+  require are_counted(before.lent_count, before.lent_counts, before.loans), at < max_words
+  require has_counted(before, after, block, change)
+  require change == Int(starts_loan(after.loans, at)) - Int(starts_loan(before.loans, at))
+  require every address: Int {
+    address == at or starts_loan(after.loans, address) == starts_loan(before.loans, address)
+  }
+
+  claim are_counted(after.lent_count, after.lent_counts, after.loans)
+
+  count_changes_at(before.loans, after.loans, at, 0, max_words)
+  prove every page, count in after.lent_counts {
+    count == count_lent(after.loans, page * page_words, (page + 1) * page_words)
+  } by {
+    count_changes_at(before.loans, after.loans, at, page * page_words, (page + 1) * page_words)
+  }
+}
+
+// The count is 0 just when no block is in use.
+proof fn count_tells_if_unused(region: Region) {
+  require region.is_sound()
+
+  claim (region.lent_count == 0) == every address: Int { region.lent_at(address) is none }
+
+  prove region.lent_count == count_lent(region.loans, 0, max_words)
+
+  if region.lent_count != 0 { return }
+
+  prove every address: Int { region.lent_at(address) is none } by {
+    if region.lent_at(address) is some(block) {
+      prove is_block(region.runs, block.start, block.mask) and is_lent(region.loans, block)
+      prove starts_loan(region.loans, block.start)
+    }
+  }
+}
+
 spec fn has_same_free(before: Region, after: Region, but: Int) -> Bool {
   every class in 0..size_class.max_class + 1 {
     class == but or after.free[class] == before.free[class]
@@ -55,7 +124,7 @@ spec fn has_same_free(before: Region, after: Region, but: Int) -> Bool {
 proof fn lending_is_sound(before: Region, after: Region, class: SizeClass, block: Block) {
   require before.is_sound(), has_same_pages(before, after), has_same_free(before, after, class)
   require before.free[class] == after.free[class] + [block.start], block.mask == mask_of(class)
-  require after.loans == before.loans.marked(block, block)
+  require after.loans == before.loans.marked(block, block), has_counted(before, after, block, 1)
 
   claim after.is_sound()
   claim block.end() <= after.words.size and is_unused(before.loans, block.start, block.end())
@@ -68,6 +137,7 @@ proof fn lending_is_sound(before: Region, after: Region, class: SizeClass, block
     if before.loans.at(address) is some(other) { blocks_are_apart(runs, block, other) }
   }
 
+  counting_is_right(before, after, block, 1)
   prove are_lent(after.loans, runs)
   prove are_spare(spare, runs, after.loans)
   prove every other in 0..size_class.max_class + 1 {
@@ -84,13 +154,16 @@ proof fn releasing_is_sound(before: Region, after: Region, class: SizeClass, blo
   require before.is_sound(), has_same_pages(before, after), has_same_free(before, after, class)
   require after.free[class] == before.free[class] + [block.start], block.mask == mask_of(class)
   require before.has_lent(block), after.loans == before.loans.marked(block, none)
+  require has_counted(before, after, block, -1)
 
   claim after.is_sound()
   claim every address: Int { (before.lent_at(address) == block) == block.has(address) }
 
   (runs, spare) = (before.runs, before.spare)
   prove is_block(runs, block.start, block.mask) and is_lent(before.loans, block)
+  counting_is_right(before, after, block, -1)
   prove are_lent(after.loans, runs)
+  prove are_spare(spare, runs, after.loans)
   prove is_free(block.start, class, runs, after.loans, spare)
   prove every other in 0..size_class.max_class + 1 {
     are_free(after.free[other], other, runs, after.loans, spare)
@@ -101,7 +174,7 @@ proof fn releasing_is_sound(before: Region, after: Region, class: SizeClass, blo
 
 proof fn stacking_is_sound(before: Region, after: Region, class: SizeClass, run: Block) {
   require before.is_sound(), has_same_pages(before, after), has_same_free(before, after, class)
-  require after.loans == before.loans, before.is_vacant(run), run.mask == mask_of(class)
+  require has_same_loans(before, after), before.is_vacant(run), run.mask == mask_of(class)
   require before.free[class].is_prefix_of(after.free[class])
   require if run.start % page_words == 0 {
     are_blocks_of(after.free[class][before.free[class].size..], run)
@@ -127,7 +200,9 @@ proof fn taking_is_sound(before: Region, after: Region, run: Block) {
   }
 
   require after.mapped_words() <= after.words.size <= after.word_limit
-  require after.free == before.free, after.loans == before.loans
+  require after.free == before.free, after.loans == before.loans, after.spare.is_valid()
+  require after.lent_count == before.lent_count, after.lent_counts.size == after.runs.size
+  require every page, count in after.lent_counts { count == (before.lent_counts.get(page) else 0) }
 
   claim after.is_sound() and after.is_vacant(run)
   claim every address: Int {
@@ -147,6 +222,12 @@ proof fn taking_is_sound(before: Region, after: Region, run: Block) {
 
   prove are_whole(after.runs)
   prove are_lent(loans, after.runs)
+  prove every page, count in after.lent_counts {
+    count == count_lent(loans, page * page_words, (page + 1) * page_words)
+  }
+
+  prove are_counted(after.lent_count, after.lent_counts, loans)
+  spare_pages.top_is_lowest(after.spare)
   prove are_spare(after.spare, after.runs, loans)
   prove every class in 0..size_class.max_class + 1 {
     are_free(after.free[class], class, after.runs, loans, after.spare)
