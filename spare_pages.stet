@@ -135,10 +135,7 @@ fn SparePages.mark(edit self, first: Size, end: Size, value: Bool) {
     half = @is_gap.size
     @is_gap.grow_by(half, false)
     @tree.grow_by(half, Rows { leading: 0, trailing: 0, longest: 0 })
-    proof if is_tree(before.tree, before.is_gap) {
-      prove @tree[..half - 1] == before.tree and @is_gap[..half] == before.is_gap
-      blank_is_tree(@tree[half..], @is_gap[half..])
-    }
+    proof if is_tree(before.tree, before.is_gap) { blank_is_tree(@tree[half..], @is_gap[half..]) }
 
     join_halves(edit @tree, @is_gap)
   }
@@ -220,7 +217,6 @@ inline fn join_halves(edit tree: [Rows], is_gap: [Bool]) {
   }
 
   proof if has_halves(old tree, is_gap) {
-    prove tree[..half - 1] == (old tree)[..half - 1] and tree[half..] == (old tree)[half..]
     joining_describes(is_gap, half, low, high, tree[half - 1])
   }
 }

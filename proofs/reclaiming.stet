@@ -75,14 +75,12 @@ proof fn idle_page_is_unused(region: Region, page: Int) {
   claim is_unused(region.loans, page * page_words, (page + 1) * page_words)
 
   (runs, loans) = (region.runs, region.loans)
-  prove count_lent(loans, page * page_words, (page + 1) * page_words) == 0
   prove every address in page * page_words..(page + 1) * page_words {
     loans.at(address) is none
   } by {
     if loans.at(address) is some(block) {
       prove is_block(runs, block.start, block.mask) and is_lent(loans, block) and block.has(address)
       block_is_in_run(runs, block)
-      prove is_in_run(runs, block.start / page_words)
       prove starts_loan(loans, block.start)
     }
   }
@@ -112,15 +110,11 @@ proof fn sweeping_is_sound(before: Region, after: Region, class: SizeClass) {
       run.mask == mask_of(class) and is_unused(loans, page * page_words, (page + 1) * page_words)
     }
   } by {
-    prove run.mask == mask_of(class)
     idle_page_is_unused(before, page)
   }
 
   spare_pages.top_is_lowest(after.spare)
-  prove are_spare(after.spare, runs, loans)
   prove every other in 0..size_class.max_class + 1 {
     are_free(after.free[other], other, runs, loans, after.spare)
-  } by {
-    prove are_free(before.free[other], other, runs, loans, spare)
   }
 }

@@ -89,6 +89,8 @@ proof fn counting_is_right(before: Region, after: Region, block: Block, change: 
   claim are_counted(after.lent_count, after.lent_counts, after.loans)
 
   count_changes_at(before.loans, after.loans, at, 0, max_words)
+
+  // The same goes for each page's count.
   prove every page, count in after.lent_counts {
     count == count_lent(after.loans, page * page_words, (page + 1) * page_words)
   } by {
@@ -102,15 +104,10 @@ proof fn count_tells_if_unused(region: Region) {
 
   claim (region.lent_count == 0) == every address: Int { region.lent_at(address) is none }
 
-  prove region.lent_count == count_lent(region.loans, 0, max_words)
-
   if region.lent_count != 0 { return }
 
   prove every address: Int { region.lent_at(address) is none } by {
-    if region.lent_at(address) is some(block) {
-      prove is_block(region.runs, block.start, block.mask) and is_lent(region.loans, block)
-      prove starts_loan(region.loans, block.start)
-    }
+    if region.lent_at(address) is some(block) { prove starts_loan(region.loans, block.start) }
   }
 }
 
@@ -163,12 +160,9 @@ proof fn releasing_is_sound(before: Region, after: Region, class: SizeClass, blo
   prove is_block(runs, block.start, block.mask) and is_lent(before.loans, block)
   counting_is_right(before, after, block, -1)
   prove are_lent(after.loans, runs)
-  prove are_spare(spare, runs, after.loans)
   prove is_free(block.start, class, runs, after.loans, spare)
   prove every other in 0..size_class.max_class + 1 {
     are_free(after.free[other], other, runs, after.loans, spare)
-  } by {
-    prove are_free(before.free[other], other, runs, before.loans, spare)
   }
 }
 
@@ -222,9 +216,6 @@ proof fn taking_is_sound(before: Region, after: Region, run: Block) {
 
   prove are_whole(after.runs)
   prove are_lent(loans, after.runs)
-  prove every page, count in after.lent_counts {
-    count == count_lent(loans, page * page_words, (page + 1) * page_words)
-  }
 
   prove are_counted(after.lent_count, after.lent_counts, loans)
   spare_pages.top_is_lowest(after.spare)

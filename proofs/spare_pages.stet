@@ -70,6 +70,7 @@ proof fn row_is_placed(is_gap: [Bool], half: Int, low: Rows, high: Rows, first: 
 
   if not is_row(is_gap, first, end) or first >= end { return }
 
+  // Each half knows its own longest row.
   if end <= half {
     row_is_short(is_gap[..half], low.longest, first, end)
   } else if first >= half {
@@ -81,8 +82,6 @@ proof fn row_is_short(is_gap: [Bool], length: Int, first: Int, end: Int) {
   require length >= 0, has_no_row_over(is_gap, length), is_row(is_gap, first, end)
 
   claim end - first <= length
-
-  if first < end { prove not is_row(is_gap, first, first + length + 1) }
 }
 
 proof fn joining_describes(is_gap: [Bool], half: Int, low: Rows, high: Rows, whole: Rows) {
@@ -109,8 +108,6 @@ proof fn rows_are_placed(is_gap: [Bool], half: Int, low: Rows, high: Rows, count
       or is_row(is_gap[..half], first, first + count)
       or is_row(is_gap[half..], first - half, first - half + count)
       or (half - low.trailing <= first and first + count <= half + high.leading)
-  } by {
-    row_is_placed(is_gap, half, low, high, first, first + count)
   }
 }
 
@@ -120,9 +117,5 @@ proof fn rows_are_of_gaps(spare: SparePages, count: Int) {
 
   claim every first in 0..spare.top {
     if spare.has_row(first, first + count) { is_row(spare.is_gap, first, first + count) }
-  } by {
-    prove not spare.has(spare.top - 1)
-    prove spare.has(first + count - 1)
-    prove every page in first..first + count { spare.has_gap(page) } by { prove spare.has(page) }
   }
 }
