@@ -1,7 +1,7 @@
 # Notes
 
 ## Open questions about the spec
-- **Should an empty list be able to reserve room?** A node that's being loaded usually starts empty, but room for it would be a block, and SPEC.md and rule 3 say that an empty list occupies no region bytes. The ticket on reserving doesn't name that rule, so the rule wins: reserving in an empty list takes nothing and reports 0, which is less than was asked for. Add the first entry, and then reserve for the rest. Changing this would also need a new kind of handle, since one with a block is the address of its list's last entry.
+None.
 
 ## Rules that must always hold
 1. Every list has just the values that I put in it, in my order, however it has grown, shrunk, been split or joined, and whatever I've done to other lists.
@@ -31,14 +31,14 @@
 - A range that's backward or outside the list panics, and so does a union, intersection or difference if either list isn't strictly ascending, even when the other is empty.
 - Sorting takes n log n time at worst, and may take memory outside the region while it runs. The other calls on a whole list take time in proportion to the entries involved, and make no temporary copy of a list.
 - For rule 9, the result of reserving includes the room that was asked for.
-- Reserving in an empty list is refused only for more than the longest list's 2^30 entries. Otherwise it reports 0, however full the pool is.
-- In a pool that has no room for a smaller block, a list that's cut down keeps its larger one, and tries again at the next call that makes it shorter. It doesn't get the extra search for room that comes before a refusal.
-- A pool starts afresh when its last block is freed, by any call. It keeps the region's memory, so `region_bytes` doesn't fall.
+- An empty list can't reserve room. The call is refused only for more than the longest list's 2^30 entries, and otherwise reports 0, however full the pool is.
+- Rule 4 doesn't cover reserving between the turns, which may move the list each time.
+- In a pool that has no room for a smaller block, a list that's cut down keeps its larger one, and tries again at the next call that makes it shorter. That isn't a refusal, so it doesn't get the extra search for room that comes before one, and no long list's free block is broken up for it.
+- Rule 7 applies however the lists were emptied. The pool keeps its memory, so `region_bytes` doesn't fall.
 - `max_bytes` is in effect rounded down to whole pages, and each size class in use takes at least one page.
 - While the region can grow, a size class gives up its wholly free pages only once it has at least 64 KiB free. It also waits until those pages are a sixteenth of its free space, or it has had one block back for every two that are free since it last did so.
 - Before a call is refused, each class gives up its wholly free pages if they're a sixteenth of its free space, or if it has had one block back for every 512 that are free since it last did so.
 - A class that needs pages gets the lowest row of free ones that's long enough. Finding it takes time for the logarithm of the region's size.
 - Long lists' free blocks are shared whatever the limit. They're broken up into pages when another class of long lists needs a block, or a short list needs a page and no other is free. So a short list can take a page of one, and the next long list then has to go elsewhere.
 - Lists aren't moved to make room. So a pool can be `Full` while its free space is in partly used pages, or has no row of pages that's long enough.
-- `max_bytes` limits the region, and not the tables beside it.
 - The region's bytes are held as 32-bit words, so that a list can be lent as a slice.

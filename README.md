@@ -24,7 +24,7 @@ demo/main.stet also removes, splits and joins. Build and run it with `stet build
 
 | Call | What it does |
 |-|-|
-| `Pool.new()`, `Pool.new(max_bytes: n)` | Makes a pool. Its region grows in pages of 4 KiB, up to the limit |
+| `Pool.new()`, `Pool.new(max_bytes: n)` | Makes a pool. Its region grows in pages of 4 KiB, up to the limit. Its tables can take as much again (see below) |
 | `Handle.empty()`, `pool.list_of(values)` | Makes a list |
 | `pool.values(list)` | Lends the entries as a slice, which gives their size, indexing, loops and searches |
 | `pool.append(edit list, value)`, `pool.extend(edit list, values)` | Adds to the end |
@@ -47,7 +47,9 @@ demo/main.stet also removes, splits and joins. Build and run it with `stet build
 - **A call updates the handle in place.** Handles can't be copied, so a program that would use a stale one doesn't build. To duplicate a list, write `pool.list_of(copy pool.values(list))`. You need the same `copy` to change the pool while you loop over one of its lists.
 - **Use a handle only with its own pool.** Four bytes leave no room to check that, and with another pool it can panic, or read or overwrite other lists.
 - **Clear a list before you drop its handle,** or its block stays in use until the freeze. `freeze` keeps only the lists that you pass to it.
-- **A call that needs more room than the pool has fails with `Full`,** and changes no list. It first tries the pages that other lists have freed, so a pool whose lists are all cleared takes any list that a new one would. `remove`, `pop`, `truncate`, `clear`, `filter`, `sort`, `drop_repeats`, `intersection`, `difference` and `freeze` never fail. A position outside the list panics, and so does a backward range.
+- **A call that needs more room than the pool has fails with `Full`,** and changes no list. It first tries the pages that other lists have freed, as "At the limit" describes. `remove`, `pop`, `truncate`, `clear`, `filter`, `sort`, `drop_repeats`, `intersection`, `difference` and `freeze` never fail. A position outside the list panics, and so does a backward range.
+- **Once every list is cleared, a pool accepts any run of calls that a new one with the same limit would.** So you can keep one from batch to batch.
+- **`max_bytes` limits the region, and not the tables beside it, which at worst take about 102% of the limit on top of it.** Clearing a full pool of two-entry lists takes about 50%, of four-entry lists 25%, and so on. Those add up if you fill and clear the pool with each size in turn, since the tables keep their memory.
 - **`filter` and `rewrite` ask your function once for each entry,** first to last. It can change your own variables, but it can't fail or use the pool.
 - **A set is a list that's strictly ascending.** `union`, `intersection` and `difference` panic if either list isn't one. `sort` and then `drop_repeats` make one.
 - **Handles set two limits:** a region of just under 8 GiB, and 2^30 entries in one list. A list that moves needs both blocks at once, so one that grows by `append` can stop at 2^29.
@@ -109,13 +111,13 @@ fn compact(edit pool: Pool, edit lists: List<Handle>, max_bytes: listpool.ByteLi
 demo/dataflow.stet runs both of these.
 
 ## Memory and speed
-A list moves to a larger block when it outgrows its own or you reserve more room, and to a smaller one only when a removal leaves it a quarter full or less. A freed block is reused by lists of the same size class, and a page whose blocks are all free can go to another class. Blocks of several pages, which lists of over 1,024 entries have, are only broken up or made from free pages once the region can't grow. Until then, each of those classes keeps all that it ever needed. The region never shrinks until it's frozen.
+A list moves to a larger block when it outgrows its own or you reserve more room, and to a smaller one only when a removal leaves it a quarter full or less. A freed block is reused by lists of the same size class, and a page whose blocks are all free can go to another class. Blocks of several pages, which lists of over 1,024 entries have, are broken up and made from free pages before the region grows, whatever its limit. So joining 256 MiB of lists in pairs, until one is left, takes a region of 767 MiB. The region never shrinks until it's frozen.
+
+When its last block is freed, a pool starts afresh in the memory that it has. Each size class then has to set up a page again, so making and clearing a pool's only list takes about 150 ns, against 15 ns beside another list that has a block.
 
 A call on a whole list moves it at most once, and only the result decides where. So a union of sets that mostly overlap needs no more room than its result, and a call that leaves the length as it was leaves the list in its block. These calls take time in proportion to the entries involved and make no temporary copy, except for `sort`, which takes n log n time at worst and may use as much memory again as the list, outside the region. A call on two sets reads all of both, to check that they're sets.
 
-At its limit, a pool is slower to find a block for another class. That may take a search of all the free pages, which averaged 0.2 ms a call on the worst load that was tried on 1 GiB.
-
-Each 4 KiB page holds blocks of one class, and a handle is the address of its list's last entry. So a table of one byte a page gives a short list's start, length and capacity. Outside the region, a pool keeps 11 bytes for each page and four for each free block, counting the most that each class has had at once.
+Each 4 KiB page holds blocks of one class, and a handle is the address of its list's last entry. So a table of one byte a page gives a short list's start, length and capacity. Outside the region, a pool keeps 11 bytes for each page, up to 26 more once a class has given pages up, and four for each free block, counting the most that each class has had at once.
 
 A frozen pool has four bytes for each entry that isn't in a handle. A frozen handle holds its list's length too, if that fits beside the address. For longer lists there's an index of half a bit for each entry, or a bit and a half from 128 MiB up. While it freezes, both regions are in memory. A freeze of more than 32,768 lists is shared among the cores, and the runtime for threads adds about 1 MB to the program.
 
@@ -134,6 +136,11 @@ bench/main.stet compares the pool with plain Lists, on 30 million random edges i
 
 The first two memory figures are measured peaks, and the third adds up what the frozen pool holds. The freeze itself took 0.2 s, with a peak of 374 MB.
 
+### At the limit
+A block of a page or less, for up to 1,024 entries, is never refused while over a sixteenth of the region's pages are wholly free. **Fewer free pages than that can still go unused,** since a class with many free blocks only looks through them now and then. A longer list needs a row of free pages, and lists aren't moved to make one, so it can be refused with much more free.
+
+You can use a full pool as a cache, and clear a list after each refusal. The time that takes is roughly in proportion to the lists that you clear. In 1 GiB, making room for a list of 100,000 by clearing others at random took 0.2 s among lists of 1,000 entries, 2 s among lists of 100 and 7 s among lists of 10.
+
 ## What's proved, and what's tested
 These are proved of the pool's own calls, for any number of lists of any length, and any `max_bytes`:
 - **Lists keep their values and order.** After any calls on a new pool, including `reserve` and the calls on a whole list, each list reads as a plain list would that was given the same calls. `remove` and `pop` return the right entry, `filter` and `drop_repeats` return how many went, and a call leaves the other lists' values and blocks alone.
@@ -142,6 +149,7 @@ These are proved of the pool's own calls, for any number of lists of any length,
 - **`reserve` returns the room that's left in the list's block.** That's at least what you asked for, unless the list is empty. It only moves a list that lacks the room, and then to the smallest block that has it. Reserving past 2^30 entries is always refused.
 - **Reserved room is there when you need it.** Adding within the reported room is never refused and never moves the list, whatever happens to other lists, so long as this one hasn't got shorter.
 - **Blocks in use never overlap,** even when pages go from one size class to another. Every page has a valid class, and the pool's records of it agree.
+- **When the last block in use is freed, the pool's records become those of a new one.** Only the region's size and its old contents are kept.
 - **A call that's refused changes no list.** A call is only refused if a list needs a new block and the region is near its limit (see below), or if the list would pass 2^30 entries.
 - **The region never grows past `max_bytes`.** The tables beside it aren't counted.
 - **An empty list has no block,** and nor does a single small value, unless its list already had one or you've reserved room in it. A block that a list leaves is no longer in use.
@@ -160,11 +168,13 @@ The proofs stop here:
 - They assume that the standard library keeps its claims, that work which is shared among the cores has a plain loop's result, and that memory doesn't run out.
 
 These are only tested:
-- That a free block is used again, that none is lost, and that free pages go to another class before a call is refused. A class with many free blocks can hold on to its free pages until more of its lists are cleared, as NOTES.md describes.
-- That a pool whose lists are all cleared takes any list that a new one would. The tests only make that list in one call. One that grows or reserves room can be refused, which is an open bug in REVIEWS.md.
+- That a free block is used again, that none is lost, and that free pages go to another class before the region grows or a call is refused. A class can hold on to a few of its free pages, as NOTES.md describes. Among the pages that have been given up, the search is proved to find the lowest row that's long enough.
+- That a block of a page or less is never refused while over a sixteenth of the pages are wholly free.
+- That a pool whose lists are all cleared then takes and refuses just the calls that a new one would.
+- That finding room is quick, and that repeating the same work doesn't make the region keep growing.
 - That the figures from `used_bytes` and `region_bytes` are exact.
 - That a handle takes four bytes, and that a program doesn't build if it uses a stale one, combines a list with itself, or gives `filter` a test that can fail or reads the pool.
 - That `reserve`, or a call on a whole list, moves the list at most once. The proofs only say which block it ends in.
 - That the calls on a whole list are quick, and that those other than `sort` make no temporary copy.
 
-tests/model.tests compares the pool with plain lists on generated steps, on sets that overlap, and in a full pool whose pages change class. tests/whole_lists.tests has examples of the calls on a whole list, and test/long_lists.stet checks their time and memory on millions of entries. tests/reserving.tests has examples of reserving. region.tests checks each refusal by a small region against the blocks in use, and test/evicting.stet that clearing lists makes room in a large one. test/life.sh checks the benchmark's answers at full size, test/millions.stet checks five million lists, and slow/largest.stet reserves the longest list, and fills and freezes the whole 8 GiB.
+tests/model.tests compares the pool with plain lists on generated steps, on sets that overlap, and in a full pool whose pages change class. tests/whole_lists.tests has examples of the calls on a whole list, and test/long_lists.stet checks their time and memory on millions of entries. tests/reserving.tests has examples of reserving. region.tests checks a small region's refusals and growth against the blocks in use. tests/free_space.tests and test/free_space.stet have examples of using free space again, and test/evicting.stet and test/turnover.stet check that clearing lists quickly makes room in a large pool. test/life.sh checks the benchmark's answers at full size, test/millions.stet checks five million lists, and slow/largest.stet reserves the longest list, and fills and freezes the whole 8 GiB.

@@ -1,4 +1,5 @@
 # Reviews
+Each review describes the commit that it names. Both bugs below have since been fixed, and the owner has answered the questions.
 
 ## 2027-01-07, at 6131755
 One bug was found. No list lost or changed a value, and no valid call panicked.

@@ -59,7 +59,8 @@ pub fn Handle.take(edit self) -> Handle {
   replace(edit self, Handle.empty())
 }
 
-// The region starts empty. It grows in pages of 4 KiB, and never past max_bytes.
+// The region starts empty. It grows in pages of 4 KiB, and never past max_bytes. The tables beside
+// it aren't counted, and at worst take a little over max_bytes again.
 pub fn Pool.new(max_bytes: ByteLimit = max_region_bytes) -> Pool {
   claim result.owns(Handle.empty()) and result.region_bytes() == 0
   claim result.region.word_limit == max_bytes / 4

@@ -68,3 +68,13 @@ test "short lists that break up a long one's block don't make the region keep gr
 
   expect pool.region_bytes() == early_bytes
 }
+
+test "a pool that has started afresh still has the lists in its handles, and can be frozen" {
+  var pool = Pool.new(), long = pool.list_of(numbers(0, 5000))
+  single = pool.list_of([7])
+  pool.clear(edit long)
+  expect pool.values(single) == [7] and pool.used_bytes() == 0
+
+  (frozen, handles) = pool.freeze([long, single])
+  expect handles.map(list => copy frozen.values(list)) == [[], [7]] and frozen.region_bytes() == 0
+}
