@@ -49,9 +49,10 @@ demo/main.stet also removes, splits and joins. Build and run it with `stet build
 - **Clear a list before you drop its handle,** or its block stays in use until the freeze. `freeze` keeps only the lists that you pass to it.
 - **A call that needs more room than the pool has fails with `Full`,** and changes no list. It first tries the pages that other lists have freed, as "At the limit" describes. `remove`, `pop`, `truncate`, `clear`, `filter`, `sort`, `drop_repeats`, `intersection`, `difference` and `freeze` never fail. A position outside the list panics, and so does a backward range.
 - **Once every list is cleared, a pool accepts any run of calls that a new one with the same limit would.** So you can keep one from batch to batch.
+- **`max_bytes` is in effect rounded down to whole pages,** and each size class in use takes at least one page.
 - **`max_bytes` limits the region, and not the tables beside it, which at worst take about 102% of the limit on top of it.** Clearing a full pool of two-entry lists takes about 50%, of four-entry lists 25%, and so on. Those add up if you fill and clear the pool with each size in turn, since the tables keep their memory.
 - **`filter` and `rewrite` ask your function once for each entry,** first to last. It can change your own variables, but it can't fail or use the pool.
-- **A set is a list that's strictly ascending.** `union`, `intersection` and `difference` panic if either list isn't one. `sort` and then `drop_repeats` make one.
+- **A set is a list that's strictly ascending.** `union`, `intersection` and `difference` panic if either list isn't one, even when the other is empty. `sort` and then `drop_repeats` make one.
 - **Handles set two limits:** a region of just under 8 GiB, and 2^30 entries in one list. A list that moves needs both blocks at once, so one that grows by `append` can stop at 2^29.
 
 ### Reserving room
