@@ -1,11 +1,6 @@
 import sim
 import tasks
-
-// The first value that's too large for a handle.
-const large: u32 = 1 << 31
-
-// Returns 100, 101 and so on.
-fn numbers(count: Size) -> List<u32> { List.filled_by(count, i => u32(100 + i)) }
+import ./test/support/lists { fill, large, numbers }
 
 test "an empty list and a single small value take nothing from the region" {
   var pool = Pool.new(), list = Handle.empty()
@@ -229,11 +224,7 @@ test "every way of adding can use all of the room that was reserved, in a pool t
   var pool = Pool.new(max_bytes: 4 * 4096), list = pool.list_of(numbers(size))
   room = pool.reserve(edit list, more)
   start = pool.start_of(list)
-  for filler in [1024, 2, 4, 16] {
-    loop {
-      _ = pool.list_of(numbers(filler)) catch Full(_) { break }
-    }
-  }
+  for filler in [1024, 2, 4, 16] { _ = fill(edit pool, filler) }
 
   for at in size..size + room {
     value = u32(100 + at)

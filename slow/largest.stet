@@ -2,12 +2,10 @@
 // can address, with the longest list and then short ones, and freezes it. It needs about 18 GB of
 // memory.
 import listpool { Full, Handle, Pool }
+import /test/support/checks { check, reads }
+import /test/support/lists { numbers, try_list }
 
 const longest = 1 << 30
-
-fn check(holds: Bool, what: Str) {
-  if not holds { panic("expected that {what}") }
-}
 
 fn can_append(edit pool: Pool, edit list: Handle) -> Bool {
   pool.append(edit list, 0) catch Full(_) { return false }
@@ -15,16 +13,12 @@ fn can_append(edit pool: Pool, edit list: Handle) -> Bool {
 }
 
 // The first list is the longest one, and each of the others has eight entries.
-fn values_of(number: Int) -> List<u32> {
-  List.filled_by(if number == 0 { longest } else { 8 }, at => u32(number + at))
+fn size_of(number: Int) -> Size {
+  if number == 0 { longest } else { 8 }
 }
 
 fn is_right(number: Int, values: [u32]) -> Bool {
-  for at, value in values {
-    if value != number + at { return false }
-  }
-
-  values.size == if number == 0 { longest } else { 8 }
+  reads(values, size_of(number), at => number + at)
 }
 
 // Appends alone could stop at half of this length, since a list that moves needs both blocks.
@@ -42,8 +36,7 @@ fn main() {
   reserve_the_longest()
 
   var pool = Pool.new(), lists = List<Handle>()
-  loop {
-    list = pool.list_of(values_of(lists.size)) catch Full(_) { break }
+  while try_list(edit pool, numbers(size_of(lists.size), from: lists.size)) is some(list) {
     lists.push(list)
   }
 

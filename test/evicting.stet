@@ -1,20 +1,16 @@
 // Uses a full pool as a cache does, which clears one list after each refusal and tries again. That
 // has to make room in the end, and mustn't take time for all of the free space at each try.
-import listpool { Full, Handle, Pool }
+import listpool { Pool }
 import random
+import ./support/lists { fill, try_list }
 
 // It takes a few seconds, and would take over ten minutes if each refusal swept the pool.
 const time_limit = 60s
 
-fn try_list(edit pool: Pool, values: [u32]) -> Handle? {
-  pool.list_of(values) catch Full(_) { none }
-}
-
 // Fills a pool with lists of one size, and clears them at random until one of another size fits.
 fn evict(max_bytes: listpool.ByteLimit, old_size: Size, new_size: Size) {
-  var pool = Pool.new(max_bytes), lists = List<Handle>(), rng = random.new(1)
-  (old_values, new_values) = (List.filled(old_size, u32(1)), List.filled(new_size, u32(2)))
-  while try_list(edit pool, old_values) is some(list) { lists.push(list) }
+  var pool = Pool.new(max_bytes), lists = fill(edit pool, old_size), rng = random.new(1)
+  new_values = List.filled(new_size, u32(2))
 
   start = Clock.monotonic()
   while try_list(edit pool, new_values) is none {

@@ -1,11 +1,9 @@
 // Checks that large pools use their free space again, and how long that takes.
-import listpool { Full, Handle, Pool }
+import listpool { Handle, Pool }
 import random
 import unix { Process }
-
-fn check(holds: Bool, what: Str) {
-  if not holds { panic("expected that {what}") }
-}
+import ./support/checks { check, reads }
+import ./support/lists { fill, join_in_pairs, try_list }
 
 // Other scripts run beside this one, so the clock would count their time too.
 fn cpu_time() -> Duration {
@@ -21,20 +19,9 @@ fn check_time<E>(what: Str, limit: Duration, work: fn() fails E) fails E {
   check(taken < limit, "{what} takes under {limit}")
 }
 
-fn try_list(edit pool: Pool, values: [u32]) -> Handle? {
-  pool.list_of(values) catch Full(_) { none }
-}
-
-// Makes lists until one is refused. Every entry of a list is that list's number.
-fn fill(edit pool: Pool, size: Size) -> List<Handle> {
-  var lists = List<Handle>()
-  while try_list(edit pool, List.filled(size, u32(lists.size))) is some(list) { lists.push(list) }
-  lists
-}
-
 fn check_kept(pool: Pool, lists: [Handle], size: Size) {
   for number, list in lists {
-    is_intact = list.is_empty() or pool.values(list) == List.filled(size, u32(number))
+    is_intact = list.is_empty() or reads(pool.values(list), size, _ => number)
     check(is_intact, "a list that wasn't cleared reads as before")
   }
 }
@@ -82,20 +69,10 @@ fn fill_among_scattered_pages() {
   check_kept(pool, lists, 1024)
 }
 
-fn join_in_pairs() {
+fn join_256_mib() {
   count = 4_194_304
-  var pool = Pool.new(), step = 1
-  var lists = List.filled_by(count, i => pool.list_of(List.filled_by(16, at => u32(16 * i + at))))
-  while step < count {
-    for i in 0..count by 2 * step {
-      lists.edit_two(i, i + step, (edit list, edit other) => pool.join(edit list, edit other))
-    }
-
-    step *= 2
-  }
-
-  for at, value in pool.values(lists[0]) { check(value == at, "joining keeps the order") }
-  check(pool.values(lists[0]).size == 16 * count, "one list has every entry")
+  var pool = Pool.new(), list = join_in_pairs(edit pool, count)
+  check(reads(pool.values(list), 16 * count, at => at), "one list has every entry, in order")
   Console.print("the region after joining 256 MiB in pairs: {pool.region_bytes() >> 20} MiB")
   check(pool.region_bytes() <= 1 << 30, "that's at most four times the list")
 }
@@ -119,7 +96,7 @@ fn main() {
   reuse_a_cleared_pool()
   fill_among_scattered_pages()
   evict_for_a_long_list()
-  join_in_pairs()
+  join_256_mib()
   clear_after_a_refusal(16_000)
   clear_after_a_refusal(2000)
 }

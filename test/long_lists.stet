@@ -1,20 +1,11 @@
 // Makes each call on a whole list of a million entries or more, and checks its time and memory.
 import listpool { Handle, Pool }
-import unix { Process }
+import ./support/checks { check, peak_bytes, reads }
 
 const million = 1_000_000
 
 // Each takes some milliseconds. Filtering by removing entries one at a time took 25 s.
 const time_limit = 1s
-
-fn check(holds: Bool, what: Str) {
-  if not holds { panic("expected that {what}") }
-}
-
-fn peak_bytes() -> Int {
-  :ok(_, _, bytes) = Process.resource_usage() else panic("the system reports peak memory")
-  bytes
-}
 
 fn check_quickly<E>(what: Str, holds: fn() -> Bool fails E) fails E {
   start = Clock.monotonic()
@@ -27,14 +18,6 @@ fn new_list(edit pool: Pool, size: Size, value_at: fn(Int) -> Int) -> Handle {
   var list = Handle.empty()
   for at in 0..size { pool.append(edit list, u32(value_at(at))) }
   list
-}
-
-fn reads(values: [u32], size: Size, value_at: fn(Int) -> Int) -> Bool {
-  for at, value in values {
-    if value != value_at(at) { return false }
-  }
-
-  values.size == size
 }
 
 // None of these needs a new block, so any memory that they take would be for a copy.

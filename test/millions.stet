@@ -1,17 +1,8 @@
 // Takes five million lists through every kind of change and a freeze, and checks values and memory.
 import listpool { Handle, Pool }
-import unix { Process }
+import ./support/checks { check, peak_bytes, reads }
 
 const list_count = 5_000_000
-
-fn check(holds: Bool, what: Str) {
-  if not holds { panic("expected that {what}") }
-}
-
-fn peak_bytes() -> Int {
-  :ok(_, _, bytes) = Process.resource_usage() else panic("the system reports peak memory")
-  bytes
-}
 
 // Most lists have up to five entries, and a few span several pages.
 fn size_of(number: Int) -> Int {
@@ -22,11 +13,7 @@ fn size_of(number: Int) -> Int {
 fn value_of(number: Int, at: Int) -> u32 { u32.wrap(number * 2_654_435_761 + at) }
 
 fn is_right(number: Int, values: [u32]) -> Bool {
-  for at, value in values {
-    if value != value_of(number, at) { return false }
-  }
-
-  values.size == size_of(number)
+  reads(values, size_of(number), at => value_of(number, at))
 }
 
 fn main() {

@@ -1,8 +1,9 @@
 // Replaces all the lists in a full pool by lists of another size, and tries for more after each
 // clear. Whatever the sizes, and wherever that leaves the free pages, a try mustn't take time for
 // all of them.
-import listpool { Full, Handle, Pool }
+import listpool { Pool }
 import random
+import ./support/lists { fill }
 
 const max_bytes = 1 << 30
 
@@ -23,23 +24,13 @@ fn in_order(order: Order, count: Size) -> List<Int> {
   numbers
 }
 
-// Adds lists until one is refused. They only reserve their room, so no time goes on entries.
-fn fill(edit pool: Pool, edit lists: List<Handle>, size: Size) {
-  loop {
-    var list = pool.list_of([1])
-    _ = pool.reserve(edit list, size - 1) catch Full(_) { return }
-    lists.push(list)
-  }
-}
-
 // Returns whether it was done in time.
 fn turn_over(edit pool: Pool, old_size: Size, new_size: Size, order: Order) -> Bool {
-  var lists = List<Handle>(), is_in_time = true
-  fill(edit pool, edit lists, old_size)
+  var lists = fill(edit pool, old_size, only_reserves: true), is_in_time = true
   start = Clock.monotonic()
   for number in in_order(order, lists.size) {
     pool.clear(edit lists[number])
-    fill(edit pool, edit lists, new_size)
+    lists.append(fill(edit pool, new_size, only_reserves: true))
     is_in_time = Clock.monotonic() - start < time_limit
     if not is_in_time { break }
   }

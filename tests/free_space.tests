@@ -1,49 +1,34 @@
 // Examples of a pool using its free space again, as a user sees them. test/free_space.stet has the
 // large ones.
 import listpool { Handle, Pool }
-
-fn numbers(from: Size, count: Size) -> List<u32> { List.filled_by(count, i => u32(from + i)) }
+import /test/support/lists { join_in_pairs, numbers }
 
 test "a pool that took a list one entry at a time takes it again after each clear" {
   var pool = Pool.new(max_bytes: 28_672), list = Handle.empty()
   for _ in 0..10 {
-    for value in numbers(0, 3000) { pool.append(edit list, value) }
-    expect pool.values(list) == numbers(0, 3000)
+    for value in numbers(3000) { pool.append(edit list, value) }
+    expect pool.values(list) == numbers(3000)
     pool.clear(edit list)
   }
 }
 
 test "a list that was made in one call and cleared can be made again by appending" {
-  var pool = Pool.new(max_bytes: 64 << 10), list = pool.list_of(numbers(0, 5000))
+  var pool = Pool.new(max_bytes: 64 << 10), list = pool.list_of(numbers(5000))
   pool.clear(edit list)
-  for value in numbers(0, 5000) { pool.append(edit list, value) }
-  expect pool.values(list) == numbers(0, 5000)
-}
-
-// Makes lists of 16 entries, and joins them in pairs, round after round, until one is left.
-fn join_in_pairs(edit pool: Pool, count: Size) -> Handle {
-  var lists = List.filled_by(count, i => pool.list_of(numbers(16 * i, 16))), step = 1
-  while step < count {
-    for i in 0..count by 2 * step {
-      lists.edit_two(i, i + step, (edit list, edit other) => pool.join(edit list, edit other))
-    }
-
-    step *= 2
-  }
-
-  lists[0].take()
+  for value in numbers(5000) { pool.append(edit list, value) }
+  expect pool.values(list) == numbers(5000)
 }
 
 test "joining lists in pairs takes at most four times their memory" {
   var pool = Pool.new(), list = join_in_pairs(edit pool, 65_536)
-  expect pool.values(list) == numbers(0, 1_048_576) and pool.used_bytes() == 4_194_304
+  expect pool.values(list) == numbers(1_048_576, from: 0) and pool.used_bytes() == 4_194_304
   expect pool.region_bytes() <= 16 << 20
 }
 
 test "joining them again and again doesn't make the region keep growing" {
   set_time_limit(120s)
   var pool = Pool.new()
-  (kept, expected) = (pool.list_of([1, 2]), numbers(0, 1_048_576))
+  (kept, expected) = (pool.list_of([1, 2]), numbers(1_048_576, from: 0))
   for _ in 0..20 {
     var list = join_in_pairs(edit pool, 65_536)
     expect pool.values(list) == expected and pool.region_bytes() <= 24 << 20
@@ -61,7 +46,7 @@ test "short lists that break up a long one's block don't make the region keep gr
     _ = pool.reserve(edit long, long_size)
     pool.clear(edit long)
 
-    var last = replace(edit short, pool.list_of(numbers(round, short_size)))
+    var last = replace(edit short, pool.list_of(numbers(short_size, from: round)))
     pool.clear(edit last)
     if round == 10 { early_bytes = pool.region_bytes() }
   }
@@ -70,7 +55,7 @@ test "short lists that break up a long one's block don't make the region keep gr
 }
 
 test "a pool that has started afresh still has the lists in its handles, and can be frozen" {
-  var pool = Pool.new(), long = pool.list_of(numbers(0, 5000))
+  var pool = Pool.new(), long = pool.list_of(numbers(5000))
   single = pool.list_of([7])
   pool.clear(edit long)
   expect pool.values(single) == [7] and pool.used_bytes() == 0

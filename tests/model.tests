@@ -1,6 +1,7 @@
 // Compares the pool, as a user sees it, with a plain list of lists.
 import listpool { Handle, Pool }
 import random
+import /test/support/lists { fill }
 
 // With so few lists, steps often meet the same one. A position is scaled to fit its list.
 const list_count = 4
@@ -404,15 +405,6 @@ test "a full pool agrees with plain lists while its pages change class" (seed: u
   }
 
   trial.check_freeze()
-}
-
-// Makes lists of one size until the pool refuses.
-fn fill(edit pool: Pool, size: Size) -> List<Handle> {
-  var lists = List<Handle>()
-  values = List.filled(size, u32(7))
-  loop {
-    lists.push(pool.list_of(values) catch listpool.Full(_) { return lists })
-  }
 }
 
 test "once every list is cleared, a pool has all the room of a new one" (seed: u32) {

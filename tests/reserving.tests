@@ -2,6 +2,7 @@
 import listpool { Full, Handle, Pool }
 import sim
 import tasks
+import /test/support/lists { fill, large, numbers }
 
 const longest = 1 << 30
 
@@ -25,7 +26,7 @@ test "a single small value leaves its handle for a block, unless no room is aske
   region_bytes = pool.region_bytes()
   for value in 6..6 + 1023 { pool.append(edit list, u32(value)) }
   expect pool.capacity(list) == 1024 and pool.region_bytes() == region_bytes
-  expect pool.values(list) == List.filled_by(1024, i => u32(5 + i))
+  expect pool.values(list) == numbers(1024, from: 5)
 }
 
 test "a list goes straight to its block, so the pool needs no room for the sizes between" {
@@ -36,13 +37,11 @@ test "a list goes straight to its block, so the pool needs no room for the sizes
 test "reserved room is still there once other lists have filled the pool" {
   var pool = Pool.new(max_bytes: 8192), list = pool.list_of([1, 2, 3])
   expect pool.reserve(edit list, 13) == 13 and pool.capacity(list) == 16
-  loop {
-    _ = pool.list_of(List.filled(16, u32(7))) catch Full(_) { break }
-  }
+  _ = fill(edit pool, 16)
 
   for value in 4..=16 { pool.append(edit list, u32(value)) }
   expect pool.append(edit list, 17) fails Full {}
-  expect pool.values(list) == List.filled_by(16, i => u32(1 + i))
+  expect pool.values(list) == numbers(16, from: 1)
 }
 
 test "a full pool refuses room that needs a new block, and reports room that doesn't" {
@@ -101,7 +100,7 @@ test "an empty list gets no room, and still occupies no region bytes" {
 }
 
 test "freezing leaves none of the reserved room" {
-  model: List<List<u32>> = [[5], [1 << 31], [], [1, 2, 3]]
+  model: List<List<u32>> = [[5], [large], [], [1, 2, 3]]
   more = each(1, 200, 5000)
   var pool = Pool.new(), lists = model.map(values => pool.list_of(values))
   for edit list in lists { _ = pool.reserve(edit list, more) }
@@ -123,12 +122,12 @@ fn load_node(edit pool: Pool, count: Size, next_edge: fn() -> u32) -> Handle {
 }
 
 test "a node is loaded whole, or leaves nothing in the pool" {
-  first: u32 = each(5, 1 << 31)
+  first: u32 = each(5, large)
   count = each(0, 1, 2, 1000)
   var pool = Pool.new(max_bytes: 2 * 4096), next = first
   expect load_node(edit pool, 5000, () => first) fails Full {}
   expect pool.used_bytes() == 0
 
   edges = load_node(edit pool, count, () => replace(edit next, next + 1))
-  expect pool.values(edges) == List.filled_by(count, i => first + u32(i))
+  expect pool.values(edges) == numbers(count, from: first)
 }

@@ -2,23 +2,17 @@
 import listpool { Full, Handle, Pool }
 import sim
 import tasks
-
-// The first value that's too large for a handle.
-const large: u32 = 1 << 31
-
-fn from_to(first: Int, last: Int) -> List<u32> {
-  List.filled_by(last - first + 1, i => u32(first + i))
-}
+import /test/support/lists { large, numbers }
 
 test "filtering asks about each entry in order, and shrinks the list as a removal does" {
-  var pool = Pool.new(), list = pool.list_of(from_to(1, 16)), asked = List<u32>()
+  var pool = Pool.new(), list = pool.list_of(numbers(16, from: 1)), asked = List<u32>()
   gone = pool.filter(edit list, value => {
     asked.push(value)
     value > 8
   })
 
-  expect asked == from_to(1, 16) and gone == 8
-  expect pool.values(list) == from_to(9, 16) and pool.capacity(list) == 16
+  expect asked == numbers(16, from: 1) and gone == 8
+  expect pool.values(list) == numbers(8, from: 9) and pool.capacity(list) == 16
 
   expect pool.filter(edit list, value => value % 4 == 0) == 6
   expect pool.values(list) == [12, 16] and pool.capacity(list) == 4
@@ -46,8 +40,8 @@ test "filtering asks once about a single value, and never about an empty list" {
 }
 
 test "a list that kept its block in a full pool only leaves it by getting shorter" {
-  var pool = Pool.new(max_bytes: 2 * 4096), list = pool.list_of(from_to(1, 16))
-  var neighbor = pool.list_of(from_to(1, 1024))
+  var pool = Pool.new(max_bytes: 2 * 4096), list = pool.list_of(numbers(16, from: 1))
+  var neighbor = pool.list_of(numbers(1024, from: 1))
   expect pool.filter(edit list, value => value <= 3) == 13
   expect pool.values(list) == [1, 2, 3] and pool.capacity(list) == 16
 
@@ -119,10 +113,10 @@ test "an empty list that's given one small value takes no block" {
 }
 
 test "any range can be replaced by any number of values" {
-  had = from_to(1, each(0..=5))
+  had = numbers(each(0..=5), from: 1)
   from = each(0..=had.size)
   to = each(from..=had.size)
-  values: List<u32> = each([], [7], [large], [7, 8], from_to(7, 15))
+  values: List<u32> = each([], [7], [large], [7, 8], numbers(9, from: 7))
   var pool = Pool.new(), list = pool.list_of(had)
   pool.replace_range(edit list, from, to, values)
 
@@ -133,10 +127,10 @@ test "any range can be replaced by any number of values" {
 }
 
 test "a full pool only refuses a replacement that outgrows the list's block" {
-  var pool = Pool.new(max_bytes: 4096), list = pool.list_of(from_to(1, 7))
-  pool.replace_range(edit list, 0, 7, from_to(11, 18))
+  var pool = Pool.new(max_bytes: 4096), list = pool.list_of(numbers(7, from: 1))
+  pool.replace_range(edit list, 0, 7, numbers(8, from: 11))
   expect pool.replace_range(edit list, 2, 3, [1, 2]) fails Full {}
-  expect pool.values(list) == from_to(11, 18)
+  expect pool.values(list) == numbers(8, from: 11)
 
   pool.replace_range(edit list, 0, 8, [1, 2])
   expect pool.values(list) == [1, 2] and pool.capacity(list) == 8
@@ -148,7 +142,7 @@ test "a range that's backward or outside the list panics" {
   has_block = each(true, false)
   expect tasks.isolated(() => {
     var pool = Pool.new()
-    var list = pool.list_of(if has_block { from_to(4, 5) } else { from_to(4, 4) })
+    var list = pool.list_of(numbers(if has_block { 2 } else { 1 }))
     pool.truncate(edit list, 1)
     pool.replace_range(edit list, from, to, [])
   }) fails tasks.StopReport { .. }
@@ -200,14 +194,14 @@ test "a union that's a single value only takes a block if that's large" {
 }
 
 test "a full pool only refuses a union whose result outgrows the list's block" {
-  var pool = Pool.new(max_bytes: 4096), a = pool.list_of(from_to(1, 8))
+  var pool = Pool.new(max_bytes: 4096), a = pool.list_of(numbers(8, from: 1))
   b = pool.list_of([2, 4, 6, 8, 9])
-  var c = pool.list_of(from_to(1, 5))
+  var c = pool.list_of(numbers(5, from: 1))
   expect not pool.union(edit a, c)
 
   expect pool.union(edit a, b) fails Full {}
-  expect pool.values(a) == from_to(1, 8) and pool.values(b) == [2, 4, 6, 8, 9]
-  expect pool.values(c) == from_to(1, 5)
+  expect pool.values(a) == numbers(8, from: 1) and pool.values(b) == [2, 4, 6, 8, 9]
+  expect pool.values(c) == numbers(5, from: 1)
 
   expect pool.union(edit c, b)
   expect pool.values(c) == [1, 2, 3, 4, 5, 6, 8, 9] and pool.capacity(c) == 8
@@ -219,10 +213,10 @@ test "a full pool only refuses a union whose result outgrows the list's block" {
 // A block of any size in between would have added a page of its own.
 test "a list goes straight to the block that its result needs" {
   var pool = Pool.new(), list = pool.list_of([1, 2])
-  pool.replace_range(edit list, 1, 2, from_to(2, 100))
+  pool.replace_range(edit list, 1, 2, numbers(99, from: 2))
   expect pool.capacity(list) == 128 and pool.region_bytes() == 2 * 4096
 
-  other = pool.list_of(from_to(51, 500))
+  other = pool.list_of(numbers(450, from: 51))
   pool.union(edit list, other)
   expect pool.capacity(list) == 512 and pool.region_bytes() == 3 * 4096
 
