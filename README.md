@@ -178,4 +178,4 @@ These are only tested:
 - That `reserve`, or a call on a whole list, moves the list at most once. The proofs only say which block it ends in.
 - That the calls on a whole list are quick, and that those other than `sort` make no temporary copy.
 
-tests/model.tests compares the pool with plain lists on generated steps, on sets that overlap, and in a full pool whose pages change class. tests/whole_lists.tests has examples of the calls on a whole list, and test/long_lists.stet checks their time and memory on millions of entries. tests/reserving.tests has examples of reserving. region.tests checks a small region's refusals and growth against the blocks in use. tests/free_space.tests and test/free_space.stet have examples of using free space again, and test/evicting.stet and test/turnover.stet check that clearing lists quickly makes room in a large pool. test/life.sh checks the benchmark's answers at full size, test/millions.stet checks five million lists, and slow/largest.stet reserves the longest list, and fills and freezes the whole 8 GiB.
+tests/model.tests compares the pool with plain lists on generated steps, on sets that overlap, and in a full pool whose pages change class. tests/whole_lists.tests has examples of the calls on a whole list, and test/long_lists.stet checks their time and memory on millions of entries. tests/reserving.tests has examples of reserving. region.tests checks a small region's refusals and growth against the blocks in use. tests/free_space.tests and test/free_space.stet have examples of using free space again, and test/making_room.stet checks that clearing lists quickly makes room in a large pool. test/life.sh checks the benchmark's answers at full size, test/millions.stet checks five million lists, and slow/largest.stet reserves the longest list, and fills and freezes the whole 8 GiB.

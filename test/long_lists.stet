@@ -1,6 +1,6 @@
 // Makes each call on a whole list of a million entries or more, and checks its time and memory.
 import listpool { Handle, Pool }
-import ./support/checks { check, peak_bytes, reads }
+import ./support/checks { check, check_time, peak_bytes, reads }
 
 const million = 1_000_000
 
@@ -8,9 +8,7 @@ const million = 1_000_000
 const time_limit = 1s
 
 fn check_quickly<E>(what: Str, holds: fn() -> Bool fails E) fails E {
-  start = Clock.monotonic()
-  check(holds(), what)
-  check(Clock.monotonic() - start < time_limit, "it's quick when {what}")
+  check_time("the check that {what}", time_limit, _ => check(holds(), what))
 }
 
 // It appends, since a plain list of the values would raise the peak and hide a later copy.

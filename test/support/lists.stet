@@ -1,5 +1,6 @@
 // Ways to make lists, which the tests and the scripts share.
 import listpool { Full, Handle, Pool }
+import ./checks { reads }
 
 // The first value that's too large for a handle.
 pub const large: u32 = 1 << 31
@@ -26,6 +27,15 @@ pub fn fill(edit pool: Pool, size: Size, only_reserves: Bool = false) -> List<Ha
   }
 
   lists
+}
+
+// Whether each of the lists that `fill` made has been cleared, or else reads as it did.
+pub fn are_intact(pool: Pool, lists: [Handle], size: Size) -> Bool {
+  for number, list in lists {
+    if not list.is_empty() and not reads(pool.values(list), size, _ => number) { return false }
+  }
+
+  true
 }
 
 // Makes lists of 16 entries, and joins them in pairs, round after round, until one is left. That
