@@ -9,9 +9,10 @@ test "small blocks lie side by side, with a page for each class" {
 
 test "a block that was released is used again" (class: TestClass) {
   var region = Region.new(max_words)
+  _ = region.allocate(1)  // This stays in use, so that the region doesn't start afresh.
   block = try region.allocate(class)
   region.release(block)
-  expect region.used_words() == 0
+  expect region.used_words() == 2
   expect region.allocate(class) == block
 }
 
@@ -79,23 +80,31 @@ test "a page goes to another class once all of its blocks are free, and not befo
   expect (try region.allocate(8)).start < page_words
 }
 
+// Returns a region with room for this many pages, after a first one that stays in use. Otherwise it
+// would start afresh when the others' blocks were released, and reclaim nothing.
+fn region_with_kept_page(page_count: Size) -> Region {
+  var region = Region.new((1 + page_count) * page_words)
+  _ = region.allocate(page_class)
+  region
+}
+
 test "a full region with no free page refuses, and loses no block" {
-  var region = Region.new(40 * page_words)
+  var region = region_with_kept_page(40)
   blocks = List.filled_by(40 * 2, _ => region.allocate(9) else panic("there's room"))
   for i in 0..blocks.size by 2 { region.release(blocks[i]) }
   expect region.allocate(3) is none
   expect region.free[9].size == 40 and region.idle_counts[9] == 0
-  expect region.used_words() == 20 * page_words
+  expect region.used_words() == 21 * page_words
 
   for i in 1..blocks.size by 2 { region.release(blocks[i]) }
   starts = List.filled_by(40, _ => (region.allocate(10) else panic("a page is free")).start)
-  expect starts.sorted() == List.filled_by(40, page => u32(page * page_words))
+  expect starts.sorted() == List.filled_by(40, i => u32((1 + i) * page_words))
   expect region.allocate(9) is none
 }
 
 test "a class gives up all of its pages once the last block on each is released" {
   class = each(1..page_class)
-  var region = Region.new(20 * page_words), blocks = List<Block>()
+  var region = region_with_kept_page(20), blocks = List<Block>()
   while region.allocate(class) is some(block) { blocks.push(block) }
   for block in blocks.filter(block => block.start % page_words != 0) { region.release(block) }
   expect region.allocate(page_class) is none
