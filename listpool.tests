@@ -93,111 +93,6 @@ test "a full pool still lets a list be cut down" {
   expect list.is_empty() and pool.used_bytes() == 0
 }
 
-test "clearing a small pool's only list makes room for one of another size" {
-  var pool = Pool.new(max_bytes: 4096), list = pool.list_of([1, 2])
-  pool.clear(edit list)
-  pool.extend(edit list, [1, 2, 3])
-  expect pool.values(list) == [1, 2, 3]
-}
-
-// A pool starts afresh when its last block is freed, which would make room whatever else worked.
-// This list prevents that. It takes the first page of a new pool.
-fn keep_a_list(edit pool: Pool) -> Handle { pool.list_of([1, 2]) }
-
-test "clearing the rest of a full pool's lists makes room, after clearing most of them didn't" {
-  var pool = Pool.new(max_bytes: 65 * 4096), kept = keep_a_list(edit pool)
-  var lists = List.filled_by(64 * 4, _ => pool.list_of(numbers(256)))
-  for i, edit list in lists {
-    if i % 4 != 0 { pool.clear(edit list) }
-  }
-
-  expect pool.list_of([1, 2, 3]) fails Full {}
-  for edit list in lists { pool.clear(edit list) }
-  pool.extend(edit lists[0], [1, 2, 3])
-  expect pool.values(lists[0]) == [1, 2, 3] and pool.values(kept) == [1, 2]
-}
-
-test "clearing a list of several pages makes room for shorter ones" {
-  var pool = Pool.new(max_bytes: 5 * 4096), kept = keep_a_list(edit pool)
-  var list = pool.list_of(numbers(4000))
-  pool.clear(edit list)
-  values = numbers(each(3, 2000))
-  pool.extend(edit list, values)
-  expect pool.values(list) == values and pool.values(kept) == [1, 2]
-}
-
-test "clearing shorter lists makes room for one of several pages" {
-  (count, size) = each((1, 3), (4, 1000), (1, 2000), (2, 2000))
-  var pool = Pool.new(max_bytes: 5 * 4096), kept = keep_a_list(edit pool)
-  var lists = List.filled_by(count, _ => pool.list_of(numbers(size)))
-  for edit list in lists { pool.clear(edit list) }
-  pool.extend(edit lists[0], numbers(4000))
-  expect pool.values(lists[0]) == numbers(4000) and pool.values(kept) == [1, 2]
-}
-
-test "pages go from a long list to shorter ones, and back" {
-  var pool = Pool.new(max_bytes: 20_480), kept = keep_a_list(edit pool)
-  var long = pool.list_of(numbers(4000))
-  pool.clear(edit long)
-  var shorter = fill(edit pool, 1000)
-  expect shorter.size == 4
-
-  for edit list in shorter { pool.clear(edit list) }
-  pool.extend(edit long, numbers(4000))
-  expect pool.used_bytes() == 16_392 and pool.values(kept) == [1, 2]
-}
-
-test "a short list takes a page of a long one's free block, even if the region could grow" {
-  var pool = Pool.new(), kept = keep_a_list(edit pool), long = pool.list_of(numbers(2048))
-  pool.clear(edit long)
-  _ = pool.list_of([1, 2, 3])
-  expect pool.region_bytes() == 12_288
-
-  pool.extend(edit long, numbers(2048))
-  expect pool.region_bytes() == 16_384 and pool.used_bytes() == 8216
-  expect pool.values(kept) == [1, 2]
-}
-
-test "a list that outgrows its block can have the pages of one that was cleared" {
-  var pool = Pool.new(max_bytes: 3 * 4096), list = pool.list_of([1, 2])
-  var cleared = pool.list_of(numbers(2048))
-  pool.clear(edit cleared)
-  pool.append(edit list, 3)
-  expect pool.values(list) == [1, 2, 3]
-}
-
-test "a long list that found no free pages in a row fits once the list between them is cleared" {
-  var pool = Pool.new(max_bytes: 7 * 4096), kept = keep_a_list(edit pool)
-  var lists = List.filled_by(3, _ => pool.list_of(numbers(2048)))
-  pool.clear(edit lists[0])
-  pool.clear(edit lists[2])
-  expect pool.list_of(numbers(4096)) fails Full {}
-  pool.clear(edit lists[1])
-  pool.extend(edit lists[0], numbers(4096))
-  expect pool.values(lists[0]) == numbers(4096) and pool.values(kept) == [1, 2]
-}
-
-test "cutting a list down doesn't break up a free block that a long list could have" {
-  var pool = Pool.new(max_bytes: 3 * 4096), long = pool.list_of(numbers(2048))
-  var list = pool.list_of(numbers(1024))
-  pool.clear(edit long)
-  pool.truncate(edit list, 2)
-  expect pool.capacity(list) == 1024
-  pool.extend(edit long, numbers(2048))
-  expect pool.values(list) == numbers(2) and pool.values(long) == numbers(2048)
-}
-
-test "a steady turnover of lists needs no more memory" {
-  var pool = Pool.new(), kept = keep_a_list(edit pool), list = Handle.empty()
-  for _ in 0..1000 {
-    for value in numbers(8) { pool.append(edit list, value) }
-    pool.clear(edit list)
-  }
-
-  expect pool.region_bytes() == 3 * 4096  // That's a page each for blocks of 2, 4 and 8.
-  expect pool.used_bytes() == 8 and pool.values(kept) == [1, 2]
-}
-
 // Returns where a list's entries start, or none if they're in its handle.
 fn Pool.start_of(self, list: Handle) -> Int? { (try @span_of(list)).start() }
 

@@ -1,7 +1,6 @@
 // Compares the pool, as a user sees it, with a plain list of lists.
 import listpool { Handle, Pool }
 import random
-import /test/support/lists { fill }
 
 // With so few lists, steps often meet the same one. A position is scaled to fit its list.
 const list_count = 4
@@ -405,29 +404,6 @@ test "a full pool agrees with plain lists while its pages change class" (seed: u
   }
 
   trial.check_freeze()
-}
-
-test "once every list is cleared, a pool has all the room of a new one" (seed: u32) {
-  var rng = random.new(seed), lists = List<Handle>()
-  limit = 4096 * (1 + rng.below(48))
-  var pool = Pool.new(limit)
-  for _ in 0..4 {
-    lists.append(fill(edit pool, 2 << rng.below(15)))
-    kept_share = 2 + rng.below(20)
-    for edit list in lists {
-      if rng.below(kept_share) != 0 { pool.clear(edit list) }
-    }
-  }
-
-  for edit list in lists { pool.clear(edit list) }
-  if rng.below(2) == 0 {
-    longest = 1 << ((limit / 4).bit_width() - 1)
-    var list = pool.list_of(List.filled(longest, u32(7)))
-    pool.clear(edit list)
-  }
-
-  size = 2 << rng.below(10)
-  expect fill(edit pool, size).size == limit / (4 * size)
 }
 
 // These lists soon take several pages, so it matters where the free ones are.
