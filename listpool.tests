@@ -63,6 +63,16 @@ test "a full pool refuses a list that needs a new block, and takes one that does
   expect pool.region_bytes() == 4096 and pool.used_bytes() == 16
 }
 
+test "a limit is rounded down to whole pages" {
+  var no_page = Pool.new(max_bytes: 4095), single = no_page.list_of([7])
+  expect no_page.list_of([1, 2]) fails Full {}
+  expect no_page.list_of([large]) fails Full {}
+  expect no_page.values(single) == [7] and no_page.region_bytes() == 0
+
+  var one_page = Pool.new(max_bytes: 8191)
+  expect fill(edit one_page, 2).size == 512 and one_page.region_bytes() == 4096
+}
+
 test "a list shrinks when its block is a quarter full, and has no block once it's empty" {
   var pool = Pool.new(), list = Handle.empty(), capacities = List<Int>()
   pool.extend(edit list, numbers(9))

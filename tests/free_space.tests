@@ -154,6 +154,27 @@ test "a pool that took a list one entry at a time takes it again after each clea
   }
 }
 
+test "a pool starts afresh when an intersection empties its only list" {
+  var pool = Pool.new(max_bytes: 28_672), list = Handle.empty()
+  for value in numbers(3000, from: 0) { pool.append(edit list, value) }
+  expect pool.intersection(edit list, Handle.empty())
+  expect pool.used_bytes() == 0 and pool.region_bytes() == 28_672
+
+  for value in numbers(3000, from: 0) { pool.append(edit list, value) }
+  expect pool.values(list) == numbers(3000, from: 0)
+}
+
+test "a list that's down to one entry stops a pool starting afresh, but one in a handle doesn't" {
+  var pool = Pool.new(max_bytes: 16_384), single = pool.list_of([5]), pair = pool.list_of([6, 7])
+  expect pool.pop(edit pair) == 7
+  expect pool.list_of(numbers(4096)) fails Full {}
+
+  expect pool.pop(edit pair) == 6
+  long = pool.list_of(numbers(4096))
+  expect pool.values(long) == numbers(4096) and pool.used_bytes() == 16_384
+  expect pool.values(single) == [5]
+}
+
 test "a list that was made in one call and cleared can be made again by appending" {
   var pool = Pool.new(max_bytes: 64 << 10), list = pool.list_of(numbers(5000))
   pool.clear(edit list)

@@ -75,6 +75,17 @@ test "reserved room outlasts calls that remove nothing, and a removal gives it b
   expect pool.values(list) == [1, 2, 3, 4] and pool.capacity(list) == 8
 }
 
+test "reserved room goes with a list that's joined to an empty one, and a split gives it back" {
+  var pool = Pool.new(), reserved = pool.list_of([1, 2, 3]), list = Handle.empty()
+  _ = pool.reserve(edit reserved, 13)
+  pool.join(edit list, edit reserved)
+  expect pool.values(list) == [1, 2, 3] and pool.capacity(list) == 16
+
+  tail = pool.split(edit list, 1)
+  expect pool.values(list) == [1] and pool.values(tail) == [2, 3]
+  expect pool.capacity(list) == 2 and pool.capacity(tail) == 2 and pool.used_bytes() == 16
+}
+
 test "room past the longest list is refused, however large the number" {
   values: List<u32> = each([], [5], [1, 2])
   more = each(longest + 1 - values.size, 1 << 32, Int.max_value())
