@@ -29,17 +29,17 @@ fn Region.reclaim(edit self, class: SizeClass, is_needed: Bool) {
 
 // Whether a run of this class is a single page, and the region has one that's spare.
 fn Region.has_page_for(self, class: SizeClass) -> Bool {
-  class <= page_class and @spare.taken_count < @runs.size
+  class <= page_class and @spare.taken_count < @pages.size()
 }
 
 // A sweep looks at all of a class's free blocks, so it has to be paid for. Even at the limit, a
 // caller may clear one list after each refusal.
 fn Region.should_sweep(self, class: SizeClass, is_last_resort: Bool) -> Bool {
-  (count, idle_count) = (@free[class].size, @idle_counts[class])
+  (count, idle_count) = (@stocks[class].free.size, @stocks[class].idle_count)
   if idle_count == 0 or (count < sweep_words >> class and not is_last_resort) { return false }
 
   count <= (pages_per_idle_page * idle_count * page_words) >> class
-    or count <= @release_counts[class] * if is_last_resort { blocks_per_release } else { 2 }
+    or count <= @stocks[class].release_count * if is_last_resort { blocks_per_release } else { 2 }
 }
 
 // Takes each page that has no block in use away from its class, and makes it a spare one.
@@ -51,24 +51,23 @@ fn Region.sweep(edit self, class: SizeClass) {
 
   spec is_fair = (old self).is_sound()
   prove if is_fair {
-    @spare.is_valid() and are_free(@free[class], class, @runs, @loans, @spare)
+    @spare.is_valid() and are_free(@stocks[class].free, class, @pages.runs, @loans, @spare)
   }
 
-  for done, start in @free[class] {
+  for done, start in @stocks[class].free {
     invariant if is_fair {
       @spare.is_valid() and every page: Int {
         @spare.has(page)
-          == ((old @spare).has(page) or is_swept(@free[class][..done], @lent_counts, page))
+          == ((old @spare).has(page)
+            or is_swept(@stocks[class].free[..done], @pages.lent_counts, page))
       }
     }
 
     page = start / page_words
-    if @lent_counts[page] == 0 and start % page_words == 0 { @spare.add(page, page + 1) }
+    if @pages.is_idle(start) and start % page_words == 0 { @spare.add(page, page + 1) }
   }
 
-  @free[class].retain(start => @lent_counts[start / page_words] > 0)
-  @idle_counts[class] = 0
-  @release_counts[class] = 0
+  @stocks[class].remove_idle_runs(@pages)
   proof if is_fair { sweeping_is_sound(old self, self, class) }
 }
 
@@ -78,23 +77,20 @@ fn Region.break_up_all(edit self) {
   claim if (old self).is_sound() { @is_sound() }
 
   for class in page_class + 1..=size_class.max_class {
-    while not @free[class].is_empty() { @break_up_last(class) }
+    while not @stocks[class].free.is_empty() { @break_up_last(class) }
   }
 }
 
 fn Region.break_up_last(edit self, class: SizeClass) {
-  proved require class > page_class and not @free[class].is_empty()
+  proved require class > page_class and not @stocks[class].free.is_empty()
 
   claim @is_like(old self)
   claim if (old self).is_sound() { @is_sound() }
 
-  block = Block.of(@free[class].remove(@free[class].size - 1), class)
+  block = Block.of(@stocks[class].remove_last_run(), class)
   first = Int(block.start) / page_words
-  count = block.capacity() / page_words
-  pages = List.filled_by(count, i => Block.of(u32((first + i) * page_words), page_class))
-  @runs[first..first + count].copy_from(pages)
-  @masks[first..first + count].fill(large_mask)
-  @spare.add(first, first + count)
-  @idle_counts[class] -= 1
+  end = first + run_pages(class)
+  @pages.separate(first, end)
+  @spare.add(first, end)
   proof if (old self).is_sound() { breaking_is_sound(old self, self, class, block) }
 }

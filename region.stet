@@ -1,11 +1,20 @@
 // The memory that all of a pool's lists share, and the allocator that divides it into blocks.
 //
-// The region grows by a run of pages at a time, and a run has blocks of just one class: a page of
+// The region is made of pages. A *run* is the pages that a size class takes at one time: a page of
 // small blocks, or one block of several pages. So any address leads, by its page, to the block that
 // it's in. That is why a block needs no header. The address of a list's last entry says where the
 // list starts, how long it is and how much room it has.
+//
+// Space that no list has goes by these names:
+// - A block is *free* if it isn't *lent*, which means in use. Only its own class can have it.
+// - A run is *idle* if all of its blocks are free. It still belongs to its class.
+// - A page is *spare* if no class has it, so that any can. Reclaiming makes an idle run's pages
+//   spare, and so are the pages that the region hasn't grown to yet.
+// - A *gap* is a spare page below the highest one that some class has. Only spare_pages.stet tells
+//   those from the rest.
+// - A *row* is any spare pages that lie side by side. It becomes a run when a class takes it.
 
-part reclaiming, soundness, proofs/reclaiming, proofs/region
+part page_table, reclaiming, soundness, stock, proofs/reclaiming, proofs/region
 
 import ./size_class { SizeClass }
 import ./spare_pages { SparePages }
@@ -66,37 +75,18 @@ pub const large_mask = 255
 pub type Region {
   // These are kept when the region starts afresh, so they can run on past the last page.
   pub words: List<u32> = [],
+  pages: PageTable = PageTable {},
 
-  // For each page, the first block of the run that it's part of.
-  runs: List<Block> = [],
-
-  // For each page, its blocks' mask. That's all that most calls need, and it stays in the cache.
-  masks: List<u8> = [],
-
-  // The starts of each class's free blocks. If they were chained through the blocks themselves,
-  // taking one would often have to wait for memory.
-  free: [List<u32>; size_class.max_class + 1] = [[]; size_class.max_class + 1],
-
-  // The pages that any class can have, since their blocks were all free or they're not mapped yet.
+  // Each class's free blocks.
+  stocks: [Stock; size_class.max_class + 1] = [Stock {}; size_class.max_class + 1],
   spare: SparePages = SparePages.new(),
 
-  // How many blocks each class has been given back since it was last swept. They pay for its next
-  // sweep, which has to look at all of its free blocks.
-  release_counts: [Int; size_class.max_class + 1] = [0; size_class.max_class + 1],
-
-  // How many blocks are in use, in all and starting on each page.
+  // How many blocks are in use.
   lent_count: Int = 0,
-  lent_counts: List<u16> = [],
-
-  // How many of each class's runs have no block in use, which is what a sweep would gain.
-  idle_counts: [Int; size_class.max_class + 1] = [0; size_class.max_class + 1],
   pub readonly word_limit: Size,
   pub readonly loans: ProofOnly<Loans> = proof_only(Loans.new()),
 } where words.size <= max_words
   claim @word_limit <= max_words
-  // Every page has a valid class, as every Block does, and the two tables agree on it.
-  claim @masks.size == @runs.size
-  claim every page in 0..@runs.size { @masks[page] == min(@runs[page].mask, large_mask) }
 
 pub fn Region.new(word_limit: Size) -> Region {
   require word_limit <= max_words
@@ -108,12 +98,12 @@ pub fn Region.new(word_limit: Size) -> Region {
 }
 
 // The words that have been divided into pages.
-pub fn Region.mapped_words(self) -> Int { @runs.size * page_words }
+pub fn Region.mapped_words(self) -> Int { @pages.size() * page_words }
 
 // The words in blocks that aren't free.
 pub fn Region.used_words(self) -> Size {
   var used = @spare.taken_count * page_words
-  for class, starts in @free { used -= starts.size << class }
+  for class, stock in @stocks { used -= stock.free.size << class }
   used
 }
 
@@ -131,27 +121,27 @@ pub inline fn Region.short_mask_at(self, address: u32) -> u32? {
     offset_is_masked(block, u32(block.short_mask()), address)
   }
 
-  u32(try @masks.get(address / page_words))
+  u32(try @pages.masks.get(address / page_words))
 }
 
 // Returns none if the address is outside the region.
 pub inline fn Region.block_at(self, address: u32) -> Block? {
   claim (result is none) == (address >= @mapped_words())
-  claim if are_whole(@runs) and result is some(block) {
-    block.has(address) and is_block(@runs, block.start, block.mask)
+  claim if are_whole(@pages.runs) and result is some(block) {
+    block.has(address) and is_block(@pages.runs, block.start, block.mask)
   }
 
   claim if @has_sound_tables() and @lent_at(address) is some(block) { result == block } by {
     short_mask_fits(self, address)
     if @lent_at(address) is some(lent) and result is some(found) {
-      blocks_are_apart(@runs, lent, found)
+      blocks_are_apart(@pages.runs, lent, found)
     }
   }
 
   mask = try @short_mask_at(address)
   if mask != large_mask { return Block.around(address, mask) }
 
-  run = @runs[address / page_words]
+  run = @pages.runs[address / page_words]
   Block { start: address - ((address - run.start) & run.mask), mask: run.mask }
 }
 
@@ -168,14 +158,14 @@ pub inline fn Region.allocate(edit self, class: SizeClass, is_needed: Bool = tru
     }
   }
 
-  if @free[class].is_empty() and not @add_run(class, is_needed) { return none }
+  if @stocks[class].free.is_empty() and not @add_run(class, is_needed) { return none }
   @take_free(class)
 }
 
 // Returns a block that was free, if there's one to be had without growing.
 pub inline fn Region.take_free(edit self, class: SizeClass) -> Block? {
   claim if (old self).is_sound() { @is_sound() }
-  claim (result is none) == (old @free[class]).is_empty()
+  claim (result is none) == (old @stocks[class].free).is_empty()
   claim if result is none { @is_like(old self) }
   claim @words == old @words
   claim if (old self).is_sound() and result is some(block) {
@@ -184,10 +174,7 @@ pub inline fn Region.take_free(edit self, class: SizeClass) -> Block? {
       and @has_swapped(old self, none, block)
   }
 
-  block = Block.of(try @free[class].pop(), class)
-  page = block.start / page_words
-  if @lent_counts[page] == 0 { @idle_counts[class] -= 1 }
-  @lent_counts[page] += 1
+  block = Block.of(try @stocks[class].lend(edit @pages), class)
   @lent_count += 1
   @loans = proof_only(@loans.marked(block, block))
   proof if (old self).is_sound() { lending_is_sound(old self, self, class, block) }
@@ -216,12 +203,8 @@ inline fn Region.release_in(edit self, class: SizeClass, block: Block) {
     @is_sound() and @has_swapped(old self, block, none)
   }
 
-  @free[class].push(block.start)
-  @release_counts[class] += 1
+  @stocks[class].take_back(block.start, edit @pages)
   @lent_count -= 1
-  page = block.start / page_words
-  @lent_counts[page] -= 1
-  if @lent_counts[page] == 0 { @idle_counts[class] += 1 }
   @loans = proof_only(@loans.marked(block, none))
   proof if (old self).is_sound() and (old self).has_lent(block) {
     releasing_is_sound(old self, self, class, block)
@@ -237,13 +220,9 @@ fn Region.start_afresh(edit self) {
   claim if (old self).is_sound() { @is_sound() }
 
   proof if @is_sound() { count_tells_if_unused(self) }
-  @runs.clear()
-  @masks.clear()
-  for edit starts in @free { starts.clear() }
+  @pages.clear()
+  for edit stock in @stocks { stock.clear() }
   @spare.reset()
-  @release_counts.fill(0)
-  @lent_counts.clear()
-  @idle_counts.fill(0)
 }
 
 // Moves a block's first words to a new one, and returns where that starts. If there's no room for
@@ -316,7 +295,7 @@ fn Region.add_run(edit self, class: SizeClass, is_needed: Bool) -> Bool {
   claim if (old self).is_sound() { @is_sound() }
   claim if (old self).is_sound() {
     if result {
-      not @free[class].is_empty() and @has_swapped(old self, none, none)
+      not @stocks[class].free.is_empty() and @has_swapped(old self, none, none)
     } else {
       @is_like(old self) and @lacks_room(size_class.capacity(class))
     }
@@ -325,8 +304,7 @@ fn Region.add_run(edit self, class: SizeClass, is_needed: Bool) -> Bool {
   @reclaim(class, is_needed)
   run = @take_row(class) else return false
   spec before = self
-  stack_blocks(edit @free[class], run)
-  @idle_counts[class] += 1
+  @stocks[class].add_run(run)
   proof if (old self).is_sound() { stacking_is_sound(before, self, class, run) }
   true
 }
@@ -343,41 +321,12 @@ fn Region.take_row(edit self, class: SizeClass) -> Block? {
     }
   }
 
-  prove if @is_sound() { @spare.is_valid() and @spare.top <= @runs.size }
+  prove if @is_sound() { @spare.is_valid() and @spare.top <= @pages.size() }
   first = try @spare.take_row(run_pages(class), @word_limit / page_words)
   run = Block.of(u32(first * page_words), class)
   end = first + run_pages(class)
   @words.grow_to(end * page_words, 0)
-  @runs.grow_to(end, run)
-  @masks.grow_to(end, run.short_mask())
-  @lent_counts.grow_to(end, 0)
-  @runs[first..end].fill(run)
-  @masks[first..end].fill(run.short_mask())
+  @pages.assign(first, end, run)
   proof if (old self).is_sound() { taking_is_sound(old self, self, run) }
   run
-}
-
-// Stacks a run's blocks last to first, so that lists made one after another lie side by side.
-simd fn stack_blocks(edit starts: List<u32>, run: Block) {
-  claim starts.size > old starts.size and starts[..old starts.size] == old starts
-  claim if run.start % page_words == 0 { are_blocks_of(starts[old starts.size..], run) }
-
-  count = run.run_words() >> run.class()
-  starts.grow_by(count, 0)
-  step = u32(run.capacity())
-  last = run.start + u32(run.run_words()) - step
-  for done, edit slot in starts.last_items(count) {
-    // The blocks get lower, so none is stacked twice.
-    invariant every at in old starts.size..old starts.size + done {
-      starts[at] > last - done * step
-    }
-
-    invariant if run.start % page_words == 0 {
-      are_blocks_of(starts[old starts.size..old starts.size + done], run)
-    }
-
-    // Nothing wraps here, as the claim shows, but a guard would stop the loop being vectorized.
-    slot = last -% u32.wrap(done) *% step
-    proof nth_starts_block(run, count - done - 1, slot)
-  }
 }

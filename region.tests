@@ -93,7 +93,7 @@ test "a full region with no free page refuses, and loses no block" {
   blocks = List.filled_by(40 * 2, _ => region.allocate(9) else panic("there's room"))
   for i in 0..blocks.size by 2 { region.release(blocks[i]) }
   expect region.allocate(3) is none
-  expect region.free[9].size == 40 and region.idle_counts[9] == 0
+  expect region.stocks[9].free.size == 40 and region.stocks[9].idle_count == 0
   expect region.used_words() == 21 * page_words
 
   for i in 1..blocks.size by 2 { region.release(blocks[i]) }

@@ -64,12 +64,11 @@ pub spec fn Region.is_sound(self) -> Bool {
 // The part of that which doesn't need the words, since a freeze goes on without them.
 pub spec fn Region.has_sound_tables(self) -> Bool {
   @mapped_words() <= max_words
-    and are_whole(@runs)
-    and are_lent(@loans, @runs)
-    and are_spare(@spare, @runs, @loans)
-    and are_all_free(@free, @runs, @loans, @spare)
-    and @lent_counts.size == @runs.size
-    and are_counted(@lent_count, @lent_counts, @loans)
+    and are_whole(@pages.runs)
+    and are_lent(@loans, @pages.runs)
+    and are_spare(@spare, @pages.runs, @loans)
+    and are_all_free(@stocks, @pages.runs, @loans, @spare)
+    and are_counted(@lent_count, @pages.lent_counts, @loans)
 }
 
 // Whether the region is just like a new one, but for the words that it has kept.
@@ -83,7 +82,7 @@ pub proof fn lent_block_is_whole(region: Region, address: Int) {
 
   claim if region.lent_at(address) is some(block) { block.has(address) and region.has_lent(block) }
 
-  if region.lent_at(address) is some(block) { block_is_in_run(region.runs, block) }
+  if region.lent_at(address) is some(block) { block_is_in_run(region.pages.runs, block) }
 }
 
 // Whether the limit leaves too little room for the region to grow by a block of this capacity.
@@ -186,9 +185,9 @@ spec fn is_unused(loans: Loans, start: Int, end: Int) -> Bool {
   every address in start..end { loans.at(address) is none }
 }
 
-spec fn are_all_free(free: [List<u32>], runs: [Block], loans: Loans, spare: SparePages) -> Bool {
+spec fn are_all_free(stocks: [Stock], runs: [Block], loans: Loans, spare: SparePages) -> Bool {
   opaque
-  every class in 0..free.size { are_free(free[class], class, runs, loans, spare) }
+  every class in 0..stocks.size { are_free(stocks[class].free, class, runs, loans, spare) }
 }
 
 spec fn are_free(
@@ -246,16 +245,16 @@ spec fn starts_loan(loans: Loans, address: Int) -> Bool {
 // Whether a run has its pages, but none of its blocks is in use or free yet.
 spec fn Region.is_vacant(self, run: Block) -> Bool {
   first = Int(run.start) / page_words
-  first < @runs.size
-    and @runs[first] == run
+  first < @pages.size()
+    and @pages.runs[first] == run
     and is_unused(@loans, run.start, (first + pages_in(run)) * page_words)
-    and is_unlisted(@free, @spare, first, first + pages_in(run))
+    and is_unlisted(@stocks, @spare, first, first + pages_in(run))
 }
 
 // Whether no free block or spare page is in these pages.
-spec fn is_unlisted(free: [List<u32>], spare: SparePages, first: Int, end: Int) -> Bool {
+spec fn is_unlisted(stocks: [Stock], spare: SparePages, first: Int, end: Int) -> Bool {
   (every page in first..end { not spare.has(page) })
-    and every starts in free { avoids(starts, first, end) }
+    and every stock in stocks { avoids(stock.free, first, end) }
 }
 
 spec fn avoids(starts: [u32], first: Int, end: Int) -> Bool {

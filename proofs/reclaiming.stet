@@ -7,15 +7,15 @@ proof fn free_block_is_alone(region: Region, class: SizeClass, block: Block) {
   spec end = first + pages_in(block)
 
   require region.is_sound(), class > page_class, block.mask == mask_of(class)
-  require region.free[class].has(block.start)
+  require region.stocks[class].free.has(block.start)
 
-  claim block.start % page_words == 0 and end <= region.runs.size
+  claim block.start % page_words == 0 and end <= region.pages.size()
   claim block.end() == end * page_words
-  claim every page in first..end { region.runs[page] == block }
+  claim every page in first..end { region.pages.runs[page] == block }
   claim is_unused(region.loans, block.start, block.end())
   claim every page in first..end { not region.spare.has(page) }
 
-  (runs, loans, spare) = (region.runs, region.loans, region.spare)
+  (runs, loans, spare) = (region.pages.runs, region.loans, region.spare)
   prove is_free(block.start, class, runs, loans, spare)
   block_is_in_run(runs, block)
   prove is_in_run(runs, first)
@@ -31,14 +31,14 @@ proof fn breaking_is_sound(before: Region, after: Region, class: SizeClass, bloc
 
   require before.is_sound(), class > page_class, block.mask == mask_of(class)
   require has_same_size(before, after), has_same_free(before, after, class)
-  require before.free[class] == after.free[class] + [block.start]
+  require before.stocks[class].free == after.stocks[class].free + [block.start]
   require has_same_loans(before, after), after.spare.is_valid()
-  require after.runs.size == before.runs.size
-  require every page, run in after.runs {
+  require after.pages.size() == before.pages.size()
+  require every page, run in after.pages.runs {
     if first <= page < end {
       run.start == page * page_words and run.mask == page_words - 1
     } else {
-      run == before.runs[page]
+      run == before.pages.runs[page]
     }
   }
 
@@ -48,17 +48,17 @@ proof fn breaking_is_sound(before: Region, after: Region, class: SizeClass, bloc
 
   claim after.is_sound()
 
-  (runs, loans, spare) = (before.runs, before.loans, before.spare)
-  prove before.free[class][after.free[class].size] == block.start
+  (runs, loans, spare) = (before.pages.runs, before.loans, before.spare)
+  prove before.stocks[class].free[after.stocks[class].free.size] == block.start
   free_block_is_alone(before, class, block)
-  prove are_lent(loans, after.runs)
+  prove are_lent(loans, after.pages.runs)
   spare_pages.top_is_lowest(after.spare)
-  prove are_spare(after.spare, after.runs, loans)
+  prove are_spare(after.spare, after.pages.runs, loans)
   prove every other in 0..size_class.max_class + 1 {
-    are_free(after.free[other], other, after.runs, loans, after.spare)
+    are_free(after.stocks[other].free, other, after.pages.runs, loans, after.spare)
   } by {
-    prove are_free(before.free[other], other, runs, loans, spare)
-    prove avoids(after.free[other], first, end)
+    prove are_free(before.stocks[other].free, other, runs, loans, spare)
+    prove avoids(after.stocks[other].free, first, end)
   }
 }
 
@@ -69,12 +69,14 @@ spec fn is_swept(starts: [u32], lent_counts: [u16], page: Int) -> Bool {
 
 // A short class's page has no block in use if none starts there.
 proof fn idle_page_is_unused(region: Region, page: Int) {
-  require region.is_sound(), 0 <= page < region.runs.size, region.runs[page].mask < page_words
-  require region.lent_counts[page] == 0
+  require region.is_sound(),
+    0 <= page < region.pages.size(),
+    region.pages.runs[page].mask < page_words
+  require region.pages.lent_counts[page] == 0
 
   claim is_unused(region.loans, page * page_words, (page + 1) * page_words)
 
-  (runs, loans) = (region.runs, region.loans)
+  (runs, loans) = (region.pages.runs, region.loans)
   prove every address in page * page_words..(page + 1) * page_words {
     loans.at(address) is none
   } by {
@@ -87,26 +89,29 @@ proof fn idle_page_is_unused(region: Region, page: Int) {
 }
 
 proof fn sweeping_is_sound(before: Region, after: Region, class: SizeClass) {
-  spec swept = before.free[class]
+  spec swept = before.stocks[class].free
 
   require before.is_sound(), class <= page_class, has_same_free(before, after, class)
-  require after.runs == before.runs, has_same_size(before, after), has_same_loans(before, after)
+  require after.pages.runs == before.pages.runs,
+    has_same_size(before, after),
+    has_same_loans(before, after)
   require after.spare.is_valid()
   require every page: Int {
-    after.spare.has(page) == (before.spare.has(page) or is_swept(swept, before.lent_counts, page))
+    after.spare.has(page)
+      == (before.spare.has(page) or is_swept(swept, before.pages.lent_counts, page))
   }
 
-  require if are_distinct(swept) { are_distinct(after.free[class]) }
-  require every start in after.free[class] {
-    swept.has(start) and before.lent_counts.get(start / page_words) != 0
+  require if are_distinct(swept) { are_distinct(after.stocks[class].free) }
+  require every start in after.stocks[class].free {
+    swept.has(start) and before.pages.lent_counts.get(start / page_words) != 0
   }
 
   claim after.is_sound()
 
-  (runs, loans, spare) = (before.runs, before.loans, before.spare)
+  (runs, loans, spare) = (before.pages.runs, before.loans, before.spare)
   prove are_free(swept, class, runs, loans, spare)
   prove every page, run in runs {
-    if is_swept(swept, before.lent_counts, page) {
+    if is_swept(swept, before.pages.lent_counts, page) {
       run.mask == mask_of(class) and is_unused(loans, page * page_words, (page + 1) * page_words)
     }
   } by {
@@ -115,6 +120,6 @@ proof fn sweeping_is_sound(before: Region, after: Region, class: SizeClass) {
 
   spare_pages.top_is_lowest(after.spare)
   prove every other in 0..size_class.max_class + 1 {
-    are_free(after.free[other], other, runs, loans, after.spare)
+    are_free(after.stocks[other].free, other, runs, loans, after.spare)
   }
 }

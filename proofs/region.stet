@@ -40,7 +40,7 @@ spec fn has_same_size(before: Region, after: Region) -> Bool {
 
 // Whether a change left all but these parts of the region alone.
 spec fn has_same_pages(before: Region, after: Region) -> Bool {
-  after.runs == before.runs
+  after.pages.runs == before.pages.runs
     and has_same_size(before, after)
     and identical(after.spare, before.spare)
 }
@@ -48,15 +48,17 @@ spec fn has_same_pages(before: Region, after: Region) -> Bool {
 spec fn has_same_loans(before: Region, after: Region) -> Bool {
   after.loans == before.loans
     and after.lent_count == before.lent_count
-    and after.lent_counts == before.lent_counts
+    and after.pages.lent_counts == before.pages.lent_counts
 }
 
 // Whether the counts have changed by this much for one block.
 spec fn has_counted(before: Region, after: Region, block: Block, change: Int) -> Bool {
   after.lent_count == before.lent_count + change
-    and after.lent_counts.size == before.lent_counts.size
-    and every page, count in after.lent_counts {
-      count == before.lent_counts[page] + if page == block.start / page_words { change } else { 0 }
+    and after.pages.lent_counts.size == before.pages.lent_counts.size
+    and every page, count in after.pages.lent_counts {
+      count
+        == before.pages.lent_counts[page]
+          + if page == block.start / page_words { change } else { 0 }
     }
 }
 
@@ -79,19 +81,19 @@ proof fn count_changes_at(before: Loans, after: Loans, at: Int, start: Int, end:
 proof fn counting_is_right(before: Region, after: Region, block: Block, change: Int) {
   spec at = Int(block.start)
 
-  require are_counted(before.lent_count, before.lent_counts, before.loans), at < max_words
+  require are_counted(before.lent_count, before.pages.lent_counts, before.loans), at < max_words
   require has_counted(before, after, block, change)
   require change == Int(starts_loan(after.loans, at)) - Int(starts_loan(before.loans, at))
   require every address: Int {
     address == at or starts_loan(after.loans, address) == starts_loan(before.loans, address)
   }
 
-  claim are_counted(after.lent_count, after.lent_counts, after.loans)
+  claim are_counted(after.lent_count, after.pages.lent_counts, after.loans)
 
   count_changes_at(before.loans, after.loans, at, 0, max_words)
 
   // The same goes for each page's count.
-  prove every page, count in after.lent_counts {
+  prove every page, count in after.pages.lent_counts {
     count == count_lent(after.loans, page * page_words, (page + 1) * page_words)
   } by {
     count_changes_at(before.loans, after.loans, at, page * page_words, (page + 1) * page_words)
@@ -113,22 +115,29 @@ proof fn count_tells_if_unused(region: Region) {
 
 spec fn has_same_free(before: Region, after: Region, but: Int) -> Bool {
   every class in 0..size_class.max_class + 1 {
-    class == but or after.free[class] == before.free[class]
+    class == but or after.stocks[class].free == before.stocks[class].free
   }
 }
 
 // Each of the allocator's changes keeps a region sound. This one takes the last free block.
 proof fn lending_is_sound(before: Region, after: Region, class: SizeClass, block: Block) {
   require before.is_sound(), has_same_pages(before, after), has_same_free(before, after, class)
-  require before.free[class] == after.free[class] + [block.start], block.mask == mask_of(class)
+  require before.stocks[class].free == after.stocks[class].free + [block.start],
+    block.mask == mask_of(class)
   require after.loans == before.loans.marked(block, block), has_counted(before, after, block, 1)
 
   claim after.is_sound()
   claim block.end() <= after.words.size and is_unused(before.loans, block.start, block.end())
   claim every address: Int { before.lent_at(address) != block }
 
-  (runs, spare) = (before.runs, before.spare)
-  prove is_free(before.free[class][after.free[class].size], class, runs, before.loans, spare)
+  (runs, spare) = (before.pages.runs, before.spare)
+  prove is_free(
+    before.stocks[class].free[after.stocks[class].free.size],
+    class,
+    runs,
+    before.loans,
+    spare,
+  )
   block_is_in_run(runs, block)
   prove every address in Int(block.start)..block.end() { before.loans.at(address) is none } by {
     if before.loans.at(address) is some(other) { blocks_are_apart(runs, block, other) }
@@ -138,10 +147,10 @@ proof fn lending_is_sound(before: Region, after: Region, class: SizeClass, block
   prove are_lent(after.loans, runs)
   prove are_spare(spare, runs, after.loans)
   prove every other in 0..size_class.max_class + 1 {
-    are_free(after.free[other], other, runs, after.loans, spare)
+    are_free(after.stocks[other].free, other, runs, after.loans, spare)
   } by {
-    prove are_free(before.free[other], other, runs, before.loans, spare)
-    prove every start in after.free[other] { not block.has(start) } by {
+    prove are_free(before.stocks[other].free, other, runs, before.loans, spare)
+    prove every start in after.stocks[other].free { not block.has(start) } by {
       blocks_are_apart(runs, block, Block { start, mask: runs[start / page_words].mask })
     }
   }
@@ -149,29 +158,30 @@ proof fn lending_is_sound(before: Region, after: Region, class: SizeClass, block
 
 proof fn releasing_is_sound(before: Region, after: Region, class: SizeClass, block: Block) {
   require before.is_sound(), has_same_pages(before, after), has_same_free(before, after, class)
-  require after.free[class] == before.free[class] + [block.start], block.mask == mask_of(class)
+  require after.stocks[class].free == before.stocks[class].free + [block.start],
+    block.mask == mask_of(class)
   require before.has_lent(block), after.loans == before.loans.marked(block, none)
   require has_counted(before, after, block, -1)
 
   claim after.is_sound()
   claim every address: Int { (before.lent_at(address) == block) == block.has(address) }
 
-  (runs, spare) = (before.runs, before.spare)
+  (runs, spare) = (before.pages.runs, before.spare)
   prove is_block(runs, block.start, block.mask) and is_lent(before.loans, block)
   counting_is_right(before, after, block, -1)
   prove are_lent(after.loans, runs)
   prove is_free(block.start, class, runs, after.loans, spare)
   prove every other in 0..size_class.max_class + 1 {
-    are_free(after.free[other], other, runs, after.loans, spare)
+    are_free(after.stocks[other].free, other, runs, after.loans, spare)
   }
 }
 
 proof fn stacking_is_sound(before: Region, after: Region, class: SizeClass, run: Block) {
   require before.is_sound(), has_same_pages(before, after), has_same_free(before, after, class)
   require has_same_loans(before, after), before.is_vacant(run), run.mask == mask_of(class)
-  require before.free[class].is_prefix_of(after.free[class])
+  require before.stocks[class].free.is_prefix_of(after.stocks[class].free)
   require if run.start % page_words == 0 {
-    are_blocks_of(after.free[class][before.free[class].size..], run)
+    are_blocks_of(after.stocks[class].free[before.stocks[class].free.size..], run)
   }
 
   claim after.is_sound()
@@ -182,49 +192,53 @@ proof fn taking_is_sound(before: Region, after: Region, run: Block) {
   spec first = Int(run.start) / page_words
   spec end = first + pages_in(run)
 
-  require before.is_sound(), run.start % page_words == 0, first <= before.runs.size
+  require before.is_sound(), run.start % page_words == 0, first <= before.pages.size()
   require every page in first..end { before.spare.has(page) }
   require every page: Int {
     after.spare.has(page) == (before.spare.has(page) and not (first <= page < end))
   }
 
-  require after.runs.size == max(before.runs.size, end)
-  require every page, other in after.runs {
-    if first <= page < end { other == run } else { other == before.runs.get(page) }
+  require after.pages.size() == max(before.pages.size(), end)
+  require every page, other in after.pages.runs {
+    if first <= page < end { other == run } else { other == before.pages.runs.get(page) }
   }
 
   require after.mapped_words() <= after.words.size <= after.word_limit
-  require after.free == before.free, after.loans == before.loans, after.spare.is_valid()
-  require after.lent_count == before.lent_count, after.lent_counts.size == after.runs.size
-  require every page, count in after.lent_counts { count == (before.lent_counts.get(page) else 0) }
+  require identical(after.stocks, before.stocks),
+    after.loans == before.loans,
+    after.spare.is_valid()
+  require after.lent_count == before.lent_count
+  require every page, count in after.pages.lent_counts {
+    count == (before.pages.lent_counts.get(page) else 0)
+  }
 
   claim after.is_sound() and after.is_vacant(run)
   claim every address: Int {
     before.lent_at(address) is none or 0 <= address < before.words.size
   }
 
-  (runs, loans) = (before.runs, before.loans)
+  (runs, loans) = (before.pages.runs, before.loans)
   prove every address: Int {
     before.lent_at(address) is none or 0 <= address < before.mapped_words()
   } by {
     if loans.at(address) is some(block) { block_is_in_run(runs, block) }
   }
 
-  prove every page in 0..after.runs.size { is_in_run(after.runs, page) } by {
+  prove every page in 0..after.pages.size() { is_in_run(after.pages.runs, page) } by {
     if page < runs.size { prove is_in_run(runs, page) }
   }
 
-  prove are_whole(after.runs)
-  prove are_lent(loans, after.runs)
+  prove are_whole(after.pages.runs)
+  prove are_lent(loans, after.pages.runs)
 
-  prove are_counted(after.lent_count, after.lent_counts, loans)
+  prove are_counted(after.lent_count, after.pages.lent_counts, loans)
   spare_pages.top_is_lowest(after.spare)
-  prove are_spare(after.spare, after.runs, loans)
+  prove are_spare(after.spare, after.pages.runs, loans)
   prove every class in 0..size_class.max_class + 1 {
-    are_free(after.free[class], class, after.runs, loans, after.spare)
-      and avoids(after.free[class], first, end)
+    are_free(after.stocks[class].free, class, after.pages.runs, loans, after.spare)
+      and avoids(after.stocks[class].free, first, end)
   } by {
-    prove are_free(before.free[class], class, runs, loans, before.spare)
+    prove are_free(before.stocks[class].free, class, runs, loans, before.spare)
   }
 }
 
@@ -245,17 +259,17 @@ proof fn short_mask_fits(region: Region, address: u32) {
   require region.has_sound_tables()
 
   claim if region.lent_at(address) is some(block) {
-    address / page_words < region.runs.size
-      and is_block(region.runs, block.start, block.mask)
+    address / page_words < region.pages.size()
+      and is_block(region.pages.runs, block.start, block.mask)
       and block.has(address)
-      and region.runs[address / page_words].mask == block.mask
+      and region.pages.runs[address / page_words].mask == block.mask
       and block.start & u32(block.short_mask()) == 0
   }
 
   if region.lent_at(address) is some(block) {
-    prove is_block(region.runs, block.start, block.mask) and block.has(address)
-    block_is_in_run(region.runs, block)
-    prove is_in_run(region.runs, block.start / page_words)
+    prove is_block(region.pages.runs, block.start, block.mask) and block.has(address)
+    block_is_in_run(region.pages.runs, block)
+    prove is_in_run(region.pages.runs, block.start / page_words)
   }
 }
 
