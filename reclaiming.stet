@@ -1,30 +1,45 @@
-// How a region takes back the pages that have no block in use, before it grows or refuses a block.
+// How a region makes spare pages of idle runs, before it grows or goes without a block. A class of
+// small blocks is *swept* for its idle pages, and free blocks of several pages are *broken up*.
 part of region
 
-// While the region can grow, a class isn't swept for less than this many free words.
-const sweep_words = 16 * page_words
+// How hard the region looks for pages depends on what comes next if it finds none: it grows, a
+// call is refused, or a list stays in a block that's too large. The columns are:
+// - min_free_pages: a class with less free space than this isn't swept.
+// - blocks_per_release: how many free blocks each release pays for a sweep to look at.
+// - breaks_up: whether long lists' free blocks may be broken up.
+table Effort      | min_free_pages: Int | blocks_per_release: Int | breaks_up: Bool {
+  before_growing  | 16                  | 2                       | true
+  before_refusing | 0                   | 512                     | true
+  before_staying  | 16                  | 2                       | false
+}
 
-// How many free blocks a release pays for a sweep to look at, once the region can't grow.
-const blocks_per_release = page_words / 2
-
-// How many pages' worth of free blocks each idle page pays for. So a class that isn't swept before
-// a refusal has under a sixteenth of its pages idle.
+// How many pages' worth of free blocks each idle page pays for a sweep to look at. So a class that
+// isn't swept before a refusal has under a sixteenth of its pages idle.
 const pages_per_idle_page = 16
 
-// Makes spare pages for a class that needs a run.
-fn Region.reclaim(edit self, class: SizeClass, is_needed: Bool) {
+// Makes spare pages for a class that has no free block.
+fn Region.reclaim(edit self, class: SizeClass, need: Need) {
   claim @is_like(old self)
   claim if (old self).is_sound() { @is_sound() }
 
   if @has_page_for(class) { return }
 
-  is_full = @mapped_words() + run_pages(class) * page_words > @word_limit
+  effort = @effort_for(class, need)
   for other in 1..=page_class {
-    if @should_sweep(other, is_last_resort: is_full and is_needed) { @sweep(other) }
+    if @stocks[other].should_sweep(other, effort) { @sweep(other) }
   }
 
-  // Long lists' blocks stay whole if another page will do, or if room is short and needn't be used.
-  if not @has_page_for(class) and (is_needed or not is_full) { @break_up_all() }
+  // Long lists' blocks stay whole if a page that was just swept will do.
+  if effort.breaks_up and not @has_page_for(class) { @break_up_all() }
+}
+
+fn Region.effort_for(self, class: SizeClass, need: Need) -> Effort {
+  can_grow = @mapped_words() + run_pages(class) * page_words <= @word_limit
+  if can_grow { return :before_growing }
+  match need {
+    :essential => :before_refusing
+    :optional => :before_staying
+  }
 }
 
 // Whether a run of this class is a single page, and the region has one that's spare.
@@ -32,14 +47,17 @@ fn Region.has_page_for(self, class: SizeClass) -> Bool {
   class <= page_class and @spare.taken_count < @pages.size()
 }
 
-// A sweep looks at all of a class's free blocks, so it has to be paid for. Even at the limit, a
-// caller may clear one list after each refusal.
-fn Region.should_sweep(self, class: SizeClass, is_last_resort: Bool) -> Bool {
-  (count, idle_count) = (@stocks[class].free.size, @stocks[class].idle_count)
-  if idle_count == 0 or (count < sweep_words >> class and not is_last_resort) { return false }
+// A sweep looks at all of a class's free blocks, so it has to be paid for, by the pages that it
+// gains or by the releases since the last one. That goes for a full region too, since a caller may
+// clear one list after each refusal.
+fn Stock.should_sweep(self, class: SizeClass, effort: Effort) -> Bool {
+  if @idle_count == 0 { return false }
 
-  count <= (pages_per_idle_page * idle_count * page_words) >> class
-    or count <= @stocks[class].release_count * if is_last_resort { blocks_per_release } else { 2 }
+  blocks_per_page = page_words >> class
+  if @free.size < effort.min_free_pages * blocks_per_page { return false }
+
+  is_paid_by_pages = @free.size <= @idle_count * pages_per_idle_page * blocks_per_page
+  is_paid_by_pages or @free.size <= @release_count * effort.blocks_per_release
 }
 
 // Takes each page that has no block in use away from its class, and makes it a spare one.
@@ -64,7 +82,7 @@ fn Region.sweep(edit self, class: SizeClass) {
     }
 
     page = start / page_words
-    if @pages.is_idle(start) and start % page_words == 0 { @spare.add(page, page + 1) }
+    if start % page_words == 0 and @pages.is_idle(start) { @spare.add(page, page + 1) }
   }
 
   @stocks[class].remove_idle_runs(@pages)

@@ -145,8 +145,13 @@ pub inline fn Region.block_at(self, address: u32) -> Block? {
   Block { start: address - ((address - run.start) & run.mask), mask: run.mask }
 }
 
-// Returns none if there's no room for such a block. A full region looks harder if it's needed.
-pub inline fn Region.allocate(edit self, class: SizeClass, is_needed: Bool = true) -> Block? {
+// A block is essential if a call would be refused without it, and optional if its list could stay
+// where it is. A region that can't grow looks harder for an essential one.
+pub type Need = essential | optional
+
+// Lends a block of this class, or returns none if there's no room for one. It tries the class's
+// free blocks, then pages that are spare or can be reclaimed, and then growing the region.
+pub inline fn Region.allocate(edit self, class: SizeClass, need: Need = :essential) -> Block? {
   claim if (old self).is_sound() { @is_sound() }
   claim if (old self).is_sound() {
     if result is some(block) {
@@ -158,7 +163,11 @@ pub inline fn Region.allocate(edit self, class: SizeClass, is_needed: Bool = tru
     }
   }
 
-  if @stocks[class].free.is_empty() and not @add_run(class, is_needed) { return none }
+  if @stocks[class].free.is_empty() {
+    @reclaim(class, need)
+    if not @add_run(class) { return none }
+  }
+
   @take_free(class)
 }
 
@@ -225,8 +234,8 @@ fn Region.start_afresh(edit self) {
   @spare.reset()
 }
 
-// Moves a block's first words to a new one, and returns where that starts. If there's no room for
-// it, it returns none and they stay where they are. They can do without a smaller block.
+// Copies a block's first `count` words to a new block of this class, frees the old one, and returns
+// where the new one starts. If there's no room for it, this returns none and the old one is kept.
 pub inline fn Region.move(edit self, block: Block, count: Size, class: SizeClass) -> u32? {
   spec is_fair = (old self).is_sound()
     and (old self).has_lent(block)
@@ -241,7 +250,9 @@ pub inline fn Region.move(edit self, block: Block, count: Size, class: SizeClass
     }
   }
 
-  start = (try @allocate(class, is_needed: class > block.class())).start
+  // A smaller block only saves space, since the words already fit where they are.
+  need: Need = if class > block.class() { :essential } else { :optional }
+  start = (try @allocate(class, need)).start
   @copy_words(block.start, start, count)
   @release(block)
   start
@@ -291,7 +302,7 @@ fn Region.copy_many(edit self, from: Size, to: Size, count: Size) {
 }
 
 // Gives a class a run of free blocks, or returns false if there's no room for one.
-fn Region.add_run(edit self, class: SizeClass, is_needed: Bool) -> Bool {
+fn Region.add_run(edit self, class: SizeClass) -> Bool {
   claim if (old self).is_sound() { @is_sound() }
   claim if (old self).is_sound() {
     if result {
@@ -301,7 +312,6 @@ fn Region.add_run(edit self, class: SizeClass, is_needed: Bool) -> Bool {
     }
   }
 
-  @reclaim(class, is_needed)
   run = @take_row(class) else return false
   spec before = self
   @stocks[class].add_run(run)
