@@ -190,6 +190,7 @@ pub inline fn Region.take_free(edit self, class: SizeClass) -> Block? {
   block
 }
 
+// Frees a block. If it was the last one in use, the region starts afresh.
 pub inline fn Region.release(edit self, block: Block) {
   spec is_fair = (old self).is_sound() and (old self).has_lent(block)
 
@@ -199,12 +200,13 @@ pub inline fn Region.release(edit self, block: Block) {
   // Whatever it held before, a region with no block in use is like a new one.
   claim if is_fair and every address: Int { @lent_at(address) is none } { @is_fresh() }
 
-  @release_in(block.class(), block)
+  @take_back(block.class(), block)
   proof if is_fair { count_tells_if_unused(self) }
   if @lent_count == 0 { @start_afresh() }
 }
 
-inline fn Region.release_in(edit self, class: SizeClass, block: Block) {
+// Only returns a block to its class's stock.
+inline fn Region.take_back(edit self, class: SizeClass, block: Block) {
   proved require size_class.capacity(class) == block.capacity()
 
   claim @words == old @words
@@ -270,12 +272,18 @@ pub inline fn Region.double_quickly(edit self, block: Block) -> u32? {
     @is_sound() and @has_moved(old self, block, block.capacity(), start, 2 * block.capacity())
   }
 
-  // Four words are copied from either size, since a branch between them would be hard to predict.
   if block.mask > 3 or Int(block.start) + 4 > @words.size { return none }
+
+  // The mask is 1 or 3, so this is the block's class, in fewer instructions than `block.class()`.
   class = block.mask / 2 + 1
   start = (try @take_free(class + 1)).start
+
+  // Four words are copied from either size, since a branch between them would be hard to predict.
   @words.copy_items(block.start, start, 4)
-  @release_in(class, block)
+
+  // The new block is in use, so the region can't start afresh. Having `release` test for that, and
+  // work out the class again, would add about 5% to the instructions of a short list's appends.
+  @take_back(class, block)
   start
 }
 
@@ -287,7 +295,7 @@ pub inline fn Region.copy_words(edit self, from: Size, to: Size, count: Size) {
   }
 
   if count == 0 { return }
-  if count > 3 { return @copy_many(from, to, count) }
+  if count > 3 { return @words.copy_items(from, to, count) }
 
   // The first, middle and last words cover any count from one to three, with no branch on which.
   (middle, last) = (count / 2, count - 1)
@@ -295,10 +303,6 @@ pub inline fn Region.copy_words(edit self, from: Size, to: Size, count: Size) {
   @words[to + last] = moved.2
   @words[to + middle] = moved.1
   @words[to] = moved.0
-}
-
-fn Region.copy_many(edit self, from: Size, to: Size, count: Size) {
-  @words.copy_items(from, to, count)
 }
 
 // Gives a class a run of free blocks, or returns false if there's no room for one.
