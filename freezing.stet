@@ -11,6 +11,62 @@ const prefetch_distance = 24
 // A list of up to this many entries is copied in one step.
 const row_words = 8
 
+// Stands for one list in the FrozenPool that it came with. Nothing changes there, so it's a plain
+// value that can be copied.
+pub type FrozenHandle { word: Word }
+
+pub type FrozenPool { region: PackedRegion }
+
+// Ends the pool, and packs these lists end to end in a read-only one. It returns their new handles
+// in the same order. Pass every list that you still need, since the others go with the old pool.
+pub fn Pool.freeze(take self, take lists: List<Handle>) -> (FrozenPool, List<FrozenHandle>) {
+  spec pool = old self
+  spec is_fair = pool.owns_all(old lists)
+
+  claim result.1.size == (old lists).size
+  claim if is_fair {
+    every i, list in old lists { result.0.holds(result.1[i], pool.entries(list)) }
+  }
+
+  claim if is_fair {
+    result.0.region.words == (old lists).flat_map(list => unless_small(pool.entries(list)))
+  }
+
+  // Each pass shares batches of lists among the cores.
+  bounds = List.filled_by(lists.size.ceil_div(batch_size) + 1, k => min(k * batch_size, lists.size))
+  starts = @measure_batches(edit lists, bounds)
+  words = @pack_batches(lists, starts)
+  proof if is_fair { packing_is_tight(pool, lists, old lists) }
+
+  // The blocks' sizes are all that's needed now, so the new handles can have this memory.
+  @region.words = []
+
+  var packed = PackedRegion.new(words)
+  proof if is_fair { starts_are_inside(pool, lists, starts) }
+  (handles, long_lists) = @make_handles(lists, bounds, starts, packed)
+  spec unmarked = packed
+  mark_batches(edit packed, long_lists, starts)
+  frozen = FrozenPool { region: packed }
+  proof if is_fair {
+    handles_are_right(pool, lists, starts, handles, long_lists, unmarked, frozen)
+  }
+
+  (frozen, handles)
+}
+
+// Lends a list's entries in order, without copying them.
+pub inline fn FrozenPool.values(self, list: FrozenHandle) -> [u32] {
+  claim every values: List<u32> {
+    if @holds(list, values) { result == values }
+  }
+
+  place = list.word.address() else return list.word.own_values()
+  @region.list_at(place)
+}
+
+// The size of the region, which is four bytes for each entry that isn't in a handle.
+pub fn FrozenPool.region_bytes(self) -> Size { @region.words.size * region.word_bytes }
+
 // Returns where each batch's entries will start, and then where the last one's will end.
 fn Pool.measure_batches(self, edit lists: [Handle], bounds: [Int]) -> List<Int> {
   spec is_fair = @owns_all(old lists)

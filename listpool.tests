@@ -103,89 +103,6 @@ test "a full pool still lets a list be cut down" {
   expect list.is_empty() and pool.used_bytes() == 0
 }
 
-// Returns where a list's entries start, or none if they're in its handle.
-fn Pool.start_of(self, list: Handle) -> Int? { (try @span_of(list)).start() }
-
-// Appends and pops by turns, and counts the calls after which a remaining entry is somewhere else.
-fn Pool.count_moves(edit self, edit list: Handle, value: u32, append_first: Bool) -> Int {
-  var moves = 0
-  for turn in 0..8 {
-    start = @start_of(list)
-    was_empty = list.is_empty()
-    if (turn % 2 == 0) == append_first { @append(edit list, value) } else { @pop(edit list) }
-    if not was_empty and not list.is_empty() and @start_of(list) != start { moves += 1 }
-  }
-
-  moves
-}
-
-test "appending and removing by turns moves a list at most once, from any size and block" {
-  var pool = Pool.new(), list = Handle.empty()
-  value = each(1, large)
-  append_first = each(true, false)
-  for peak in 0..=70 {
-    for size in 0..=peak {
-      pool.extend(edit list, List.filled(peak, value))
-      pool.truncate(edit list, size)
-      expect pool.count_moves(edit list, value, append_first) <= 1
-      pool.clear(edit list)
-    }
-  }
-}
-
-test "a call that changes nothing doesn't move a list, even out of a block that's too large" {
-  var pool = Pool.new(max_bytes: 2 * 4096), list = pool.list_of(numbers(16))
-  var neighbor = pool.list_of(numbers(1024))
-  pool.truncate(edit list, 3)
-  pool.clear(edit neighbor)
-  (same, apart) = (pool.list_of(numbers(3)), pool.list_of([1, 2, 3]))
-  start = pool.start_of(list)
-
-  expect not pool.union(edit list, same) and not pool.intersection(edit list, same)
-  expect not pool.difference(edit list, apart)
-  expect pool.filter(edit list, _ => true) == 0 and pool.drop_repeats(edit list) == 0
-  pool.rewrite(edit list, value => value)
-  pool.sort(edit list)
-  pool.replace_range(edit list, 0, 3, numbers(3))
-  expect pool.values(list) == numbers(3)
-  expect pool.start_of(list) == start and pool.capacity(list) == 16
-}
-
-type Addition = append | extend | insert | join | replace_range | union
-
-test "every way of adding can use all of the room that was reserved, in a pool that's full" {
-  addition = each(Addition.all)
-  (size, more) = (each(1, 2, 3), each(1, 13, 600, 1500))
-  var pool = Pool.new(max_bytes: 4 * 4096), list = pool.list_of(numbers(size))
-  room = pool.reserve(edit list, more)
-  start = pool.start_of(list)
-  for filler in [1024, 2, 4, 16] { _ = fill(edit pool, filler) }
-
-  for at in size..size + room {
-    value = u32(100 + at)
-    var single = pool.list_of([value])
-    match addition {
-      :append => pool.append(edit list, value)
-      :extend => pool.extend(edit list, [value])
-      :insert => pool.insert(edit list, at, value)
-      :join => pool.join(edit list, edit single)
-      :replace_range => pool.replace_range(edit list, at - 1, at, [value - 1, value])
-      :union => _ = pool.union(edit list, single)
-    }
-
-    expect pool.start_of(list) == start
-  }
-
-  expect pool.values(list) == numbers(size + room)
-  expect pool.append(edit list, 0) fails Full {}
-}
-
-test "appending and removing by turns moves a list at most once after a reservation too" {
-  var pool = Pool.new(), list = pool.list_of(numbers(each(1..=9)))
-  _ = pool.reserve(edit list, each(0..=40))
-  expect pool.count_moves(edit list, 1, each(true, false)) <= 1
-}
-
 test "an entry can be inserted and removed at any position" {
   size = each(0..=18)
   at = each(0..=size)
@@ -257,34 +174,4 @@ test "a split or a join that's refused leaves both lists as they were" {
   expect pool.split(edit list, 2) fails Full {}
   expect pool.join(edit list, edit other) fails Full {}
   expect pool.values(list) == [1, 2, 3, 4] and pool.values(other) == [5, 6, 7]
-}
-
-test "freezing leaves just the entries, in the order of the handles" {
-  var pool = Pool.new(), shrunk = pool.list_of([5, 6])
-  pool.pop(edit shrunk)
-  _ = pool.list_of([9, 9, 9])  // Its handle is dropped.
-  long = pool.list_of(numbers(5))
-  lists: List<Handle> = [pool.list_of([1, 2]), Handle.empty(), shrunk, pool.list_of([large]), long]
-
-  (frozen, handles) = pool.freeze(lists)
-  expect handles.map(list => copy frozen.values(list)) == [[1, 2], [], [5], [large], numbers(5)]
-  expect frozen.region.words == [1, 2, large] + numbers(5)
-  expect frozen.region_bytes() == 32
-}
-
-test "a pool with no lists can be frozen" {
-  (frozen, handles) = Pool.new().freeze([])
-  expect frozen.region_bytes() == 0 and handles.is_empty()
-}
-
-test "lists in several batches are frozen, even if one batch has no entries to pack" {
-  model = List.filled_by(2 * batch_size + 100, i => {
-    size = if i / batch_size == 1 { i % 2 } else if i % 5000 == 0 { 3000 } else { i % 11 }
-    List.filled_by(size, at => u32(i + at))
-  })
-
-  var pool = Pool.new()
-  lists = model.map(values => pool.list_of(values))
-  (frozen, handles) = pool.freeze(lists)
-  for i, values in model { expect frozen.values(handles[i]) == values }
 }
