@@ -74,7 +74,7 @@ pub fn is_set(values: [u32]) -> Bool {
 }
 
 // Keeps either the values that `others` has, or those that it doesn't. Both are sets.
-pub fn filter_by(edit values: [u32], others: [u32], keeps_shared: Bool) -> Size {
+pub fn filter_by_set(edit values: [u32], others: [u32], keeps_shared: Bool) -> Size {
   spec is_fair = sets.is_set(old values) and sets.is_set(others)
 
   claim result <= values.size

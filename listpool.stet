@@ -177,11 +177,7 @@ pub fn Pool.extend(edit self, edit list: Handle, values: [u32]) fails Full {
 
   claim if (old self).owns(old list) and fails { @has_refused(old self, old list, list, wanted) }
 
-  if values.is_empty() { return }
-  if list.is_empty() and Word.holding(values) is some(word) {
-    list.word = word
-    return
-  }
+  if values.is_empty() or list.hold_if_empty(values) { return }
 
   end = @lengthen(edit list, values.size)
   @region.words[end - values.size..end].copy_from(values)
@@ -202,10 +198,7 @@ pub inline fn Pool.insert(edit self, edit list: Handle, at: Int, value: u32) fai
   }
 
   later_count = @values(list).size - at
-  if list.is_empty() and Word.holding([value]) is some(word) {
-    list.word = word
-    return
-  }
+  if list.hold_if_empty([value]) { return }
 
   place = @lengthen(edit list, 1) - 1 - later_count
   @region.copy_words(place, place + 1, later_count)

@@ -84,6 +84,14 @@ fn Pool.append_slowly(edit self, edit list: Handle, value: u32) fails Full {
   @region.words[end - 1] = value
 }
 
+// Gives an empty list these values if its handle can hold them, and returns whether it did. A call
+// that adds to a list tries this before `lengthen`, which would give it a block.
+inline fn Handle.hold_if_empty(edit self, values: [u32]) -> Bool {
+  if not @is_empty() { return false }
+  @word = Word.holding(values) else return false
+  true
+}
+
 // Adds entries to the end of a list, for the caller to fill in, and returns the address after them.
 // Afterward the list has a block.
 inline fn Pool.lengthen(edit self, edit list: Handle, more: Size) -> Int fails Full {
@@ -113,7 +121,7 @@ inline fn Pool.lengthen(edit self, edit list: Handle, more: Size) -> Int fails F
     if size_class.fits(span.block.capacity(), length) {
       span.end() + more
     } else {
-      class = size_class.after_growth(span.block.class(), Length.of(length) else fail Full {})
+      class = size_class.smallest_for(Length.of(length) else fail Full {})
       Int(@region.move(span.block, span.length(), class) else fail Full {}) + length
     }
   } else {
@@ -145,8 +153,7 @@ inline fn Pool.shorten(edit self, edit list: Handle, block: Block, length: Size)
     list = Handle.empty()
   } else {
     // Removing is how a caller makes room, so in a full pool the list keeps the block that it has.
-    class = size_class.after_removal(block.class(), length)
-    start = @region.move(block, length, class) else block.start
+    start = @region.move(block, length, size_class.after_removal(length)) else block.start
     list.word = ending_before(Int(start) + length)
   }
 }

@@ -24,26 +24,18 @@ pub fn smallest_for(length: Length) -> SizeClass {
   max((length - 1).bit_width(), 1)
 }
 
+// A list that gets longer stays in its block while it fits.
 pub fn fits(room: Size, length: Size) -> Bool { length <= room }
 
-// A list leaves a block that's no more than a quarter full.
+// A list that gets shorter leaves a block that's no more than a quarter full.
 pub fn is_sparse(room: Size, length: Size) -> Bool { 4 * length <= room }
 
-// Returns the class for a list that is in a block of `class`, and is growing to `length`.
-pub fn after_growth(class: SizeClass, length: Length) -> SizeClass {
-  claim length <= capacity(result)
-  claim if length <= capacity(class) { result == class } else { capacity(result) < 2 * length }
+// Returns the class for a list that's leaving a sparse block. It has room for another entry, so
+// that the next append doesn't move the list back.
+pub fn after_removal(length: Length) -> SizeClass {
+  require length < max_length
 
-  if fits(capacity(class), length) { class } else { smallest_for(length) }
-}
+  claim length < capacity(result) < 4 * length
 
-// Returns the class for a list that is in a block of `class`, and has been cut down to `length`.
-// A new block has room for another entry, so that the next append doesn't move the list back.
-pub fn after_removal(class: SizeClass, length: Length) -> SizeClass {
-  require length <= capacity(class)
-
-  claim length <= capacity(result) < 4 * length
-  claim if capacity(class) < 4 * length { result == class } else { length < capacity(result) }
-
-  if is_sparse(capacity(class), length) { smallest_for(length + 1) } else { class }
+  smallest_for(length + 1)
 }

@@ -4,22 +4,31 @@ test smallest_for {
   3             => 2
   4             => 2
   5             => 3
+  9             => 4
+  100           => 7
   (1 << 29) + 1 => 30
   1 << 30       => 30
 }
 
-test after_growth {
-  3, 8   => 3
-  3, 9   => 4
-  3, 100 => 7
+test fits {
+  8, 8   => true
+  8, 9   => false
+  8, 100 => false
+}
+
+test is_sparse {
+  2, 1             => false
+  4, 2             => false
+  4, 1             => true
+  16, 5            => false
+  16, 4            => true
+  1024, 3          => true
+  1 << 30, 1 << 28 => true
 }
 
 test after_removal {
-  1, 1        => 1
-  2, 2        => 2
-  2, 1        => 1
-  4, 5        => 4
-  4, 4        => 3
-  10, 3       => 2
-  30, 1 << 28 => 29
+  1       => 1
+  4       => 3
+  3       => 2
+  1 << 28 => 29
 }

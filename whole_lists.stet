@@ -112,13 +112,10 @@ pub fn Pool.union(edit self, edit list: Handle, other: Handle) -> ignorable Bool
   @check_sets(list, other)
   proof if @owns_two(list, other) { sets.union_is_right(@entries(list), @entries(other)) }
   size = @values(list).size
-  length = in_place.union_size(@values(list), @values(other))
+  other_values = @values(other)
+  length = in_place.union_size(@values(list), other_values)
   if length == size { return false }
-
-  if list.is_empty() and Word.holding(@values(other)) is some(word) {
-    list.word = word
-    return true
-  }
+  if list.hold_if_empty(other_values) { return true }
 
   _ = @lengthen(edit list, length - size)
   proof if (old self).owns_two(old list, other) {
@@ -139,7 +136,7 @@ pub fn Pool.intersection(edit self, edit list: Handle, other: Handle) -> ignorab
     @has_combined(old self, old list, list, other, wanted, result)
   }
 
-  @filter_by(edit list, other, keeps_shared: true)
+  @filter_by_set(edit list, other, keeps_shared: true)
 }
 
 // Keeps the entries that `other` lacks, and returns whether the list changed. Both have to be sets.
@@ -151,11 +148,12 @@ pub fn Pool.difference(edit self, edit list: Handle, other: Handle) -> ignorable
     @has_combined(old self, old list, list, other, wanted, result)
   }
 
-  @filter_by(edit list, other, keeps_shared: false)
+  @filter_by_set(edit list, other, keeps_shared: false)
 }
 
 // Keeps either the entries that `other` has or those that it doesn't, and returns whether any went.
-fn Pool.filter_by(edit self, edit list: Handle, other: Handle, keeps_shared: Bool) -> Bool {
+// Both lists have to be sets.
+fn Pool.filter_by_set(edit self, edit list: Handle, other: Handle, keeps_shared: Bool) -> Bool {
   spec is_fair = (old self).owns_two(old list, other)
   spec had = (old self).entries(old list)
   spec other_had = (old self).entries(other)
@@ -170,7 +168,7 @@ fn Pool.filter_by(edit self, edit list: Handle, other: Handle, keeps_shared: Boo
   kept = if @span_of(list) is some(span) {
     @edit_beside(span, other, (edit values, others) => {
       prove if is_fair { values == had and others == other_had }
-      in_place.filter_by(edit values, others, keeps_shared)
+      in_place.filter_by_set(edit values, others, keeps_shared)
     })
   } else {
     list.word.own_values().count(value => @values(other).has(value) == keeps_shared)
