@@ -1,15 +1,17 @@
-// The three passes of a freeze. Lists of all kinds are mixed at random, so they don't branch on the
-// kind. They treat a list that has no block as having no entries at address 0.
+// The freeze, and the read-only pool that it makes.
+//
+// It divides the lists into batches, and makes four passes over those:
+// 1. `measure_batches` moves single small values to their handles, and counts the other entries.
+// 2. `pack_batches` copies those entries end to end.
+// 3. `make_handles` makes the new handles, and collects the lists that are too long for one.
+// 4. `mark_batches` records where those end. The cores share the other passes, but not this one.
+//
+// Batch k is always `lists[bounds[k]..bounds[k + 1]]`, and its entries are packed from `starts[k]`
+// up to `starts[k + 1]`.
+//
+// Lists of all kinds are mixed at random, so the passes don't branch on the kind. They treat a list
+// that has no block as having no entries at address 0.
 part of listpool
-
-// The lists that one core takes at a time.
-const batch_size = 1 << 15
-
-// How many lists ahead a block is asked for, so that it has come by the time that it's copied.
-const prefetch_distance = 24
-
-// A list of up to this many entries is copied in one step.
-const row_words = 8
 
 // Stands for one list in the FrozenPool that it came with. Nothing changes there, so it's a plain
 // value that can be copied.
@@ -32,10 +34,9 @@ pub fn Pool.freeze(take self, take lists: List<Handle>) -> (FrozenPool, List<Fro
     result.0.region.words == (old lists).flat_map(list => unless_small(pool.entries(list)))
   }
 
-  // Each pass shares batches of lists among the cores.
   bounds = List.filled_by(lists.size.ceil_div(batch_size) + 1, k => min(k * batch_size, lists.size))
   starts = @measure_batches(edit lists, bounds)
-  words = @pack_batches(lists, starts)
+  words = @pack_batches(lists, bounds, starts)
   proof if is_fair { packing_is_tight(pool, lists, old lists) }
 
   // The blocks' sizes are all that's needed now, so the new handles can have this memory.
@@ -45,7 +46,7 @@ pub fn Pool.freeze(take self, take lists: List<Handle>) -> (FrozenPool, List<Fro
   proof if is_fair { starts_are_inside(pool, lists, starts) }
   (handles, long_lists) = @make_handles(lists, bounds, starts, packed)
   spec unmarked = packed
-  mark_batches(edit packed, long_lists, starts)
+  mark_batches(edit packed, long_lists, proof_only(starts))
   frozen = FrozenPool { region: packed }
   proof if is_fair {
     handles_are_right(pool, lists, starts, handles, long_lists, unmarked, frozen)
@@ -66,6 +67,18 @@ pub inline fn FrozenPool.values(self, list: FrozenHandle) -> [u32] {
 
 // The size of the region, which is four bytes for each entry that isn't in a handle.
 pub fn FrozenPool.region_bytes(self) -> Size { @region.words.size * region.word_bytes }
+
+// The lists that one core takes at a time.
+const batch_size = 1 << 15
+
+// How many lists ahead a block is asked for, so that it has come by the time that it's copied.
+const prefetch_distance = 24
+
+// A list of up to this many entries is copied in one step.
+const step_words = 8
+
+// Where a list was packed, if it's too long for its frozen handle to hold its length.
+data LongList { start: u32, length: u32 }
 
 // Returns where each batch's entries will start, and then where the last one's will end.
 fn Pool.measure_batches(self, edit lists: [Handle], bounds: [Int]) -> List<Int> {
@@ -97,22 +110,21 @@ fn Pool.measure_batches(self, edit lists: [Handle], bounds: [Int]) -> List<Int> 
 }
 
 // Returns the entries that are in blocks, end to end.
-fn Pool.pack_batches(self, lists: [Handle], starts: [Int]) -> List<u32> {
+fn Pool.pack_batches(self, lists: [Handle], bounds: [Int], starts: [Int]) -> List<u32> {
   spec is_fair = @owns_all(lists) and are_starts(starts, @region.loans, lists)
+
+  proved require are_bounds(bounds, lists.size)
 
   claim if is_fair { result == @end_to_end(lists) }
 
   var words = List.filled(starts[starts.size - 1], u32(0))
   parallel.parts(edit words, starts, (k, edit part) => {
     invariant if is_fair and k < starts.size {
-      words[..starts[k]] == @end_to_end(lists[..batch_start(k, lists.size)])
+      words[..starts[k]] == @end_to_end(lists[..bounds[k]])
     }
 
-    proof if is_fair {
-      packing_splits(self, lists, batch_start(k, lists.size), batch_start(k + 1, lists.size))
-    }
-
-    @gather(lists.chunk_up_to(k, batch_size), edit part)
+    proof if is_fair { packing_splits(self, lists, bounds[k], bounds[k + 1]) }
+    @gather(lists[bounds[k]..bounds[k + 1]], edit part)
   })
 
   words
@@ -125,7 +137,7 @@ fn Pool.make_handles(
   bounds: [Int],
   starts: [Int],
   packed: PackedRegion,
-) -> (List<FrozenHandle>, List<List<(u32, u32)>>) {
+) -> (List<FrozenHandle>, List<List<LongList>>) {
   spec loans = @region.loans
   spec is_fair = (every list in lists { @can_locate(list) })
     and are_starts(starts, loans, lists)
@@ -142,35 +154,41 @@ fn Pool.make_handles(
   var handles = List.filled(lists.size, FrozenHandle { word: Word.of(:single(0)) })
   long_lists = parallel.map_parts(edit handles, bounds, (k, edit batch) => {
     proof total_splits(loans, lists, bounds[k], bounds[k + 1])
-    @fill_handles(lists.chunk_up_to(k, batch_size), packed, starts[k], edit batch)
+    @fill_handles(lists[bounds[k]..bounds[k + 1]], packed, starts[k], edit batch)
   })
 
   (handles, long_lists)
 }
 
-fn mark_batches(edit packed: PackedRegion, batches: [List<(u32, u32)>], _starts: [Int]) {
+// Records in the index where each batch's long lists end. Only the proof needs `starts`, to see
+// that they're marked in the order that they lie, as `mark` asks.
+fn mark_batches(
+  edit packed: PackedRegion,
+  batches: [List<LongList>],
+  starts: ProofOnly<List<Int>>,
+) {
   spec is_fair = (old packed).is_unmarked_from(0)
-    and _starts.size == batches.size + 1
-    and (every start in _starts { 0 <= start <= (old packed).words.size })
-    and every k, spans in batches { are_in_order(spans, _starts[k], _starts[k + 1]) }
+    and starts.size == batches.size + 1
+    and (every start in starts { 0 <= start <= (old packed).words.size })
+    and every k, batch in batches { are_in_order(batch, starts[k], starts[k + 1]) }
 
   claim packed.has_same_places(old packed)
   claim if is_fair {
-    every spans in batches { are_marked(spans, packed, packed.words.size) }
+    every batch in batches { are_marked(batch, packed, packed.words.size) }
   }
 
   for k, batch in batches {
     // The earlier batches' long lists can be found, and nothing after them is marked yet.
     invariant if is_fair {
-      packed.is_unmarked_from(_starts[k])
-        and every j in 0..k { are_marked(batches[j], packed, _starts[k]) }
+      packed.is_unmarked_from(starts[k])
+        and every j in 0..k { are_marked(batches[j], packed, starts[k]) }
     }
 
-    spec var end = _starts.get(k) else 0
-    for done, (start, length) in batch {
+    spec var end = starts.get(k) else 0
+    for done, list in batch {
       invariant if is_fair {
-        end == (if done == 0 { _starts[k] } else { batch[done - 1].0 + batch[done - 1].1 })
-          and _starts[k] <= end <= _starts[k + 1]
+        end == (if done == 0 { starts[k] } else { batch[done - 1].end() })
+          and starts[k] <= end <= starts[k + 1]
       }
 
       invariant if is_fair {
@@ -178,11 +196,11 @@ fn mark_batches(edit packed: PackedRegion, batches: [List<(u32, u32)>], _starts:
       }
 
       invariant if is_fair {
-        every j in 0..k { are_marked(batches[j], packed, _starts[k]) }
+        every j in 0..k { are_marked(batches[j], packed, starts[k]) }
       }
 
-      packed.mark(start, length)
-      spec end = start + length
+      packed.mark(list.start, list.length)
+      spec end = list.end()
     }
   }
 }
@@ -211,6 +229,8 @@ fn Pool.take_in_singles(self, edit lists: [Handle]) -> Int {
     @are_taken_in(lists, old lists) and result == total_size(@region.loans, lists)
   }
 
+  // The loop reads address 0 for any list that isn't a single in a block, and an empty region has
+  // no such address. None of its lists has a block, so this sum is 0, or panics at another pool's.
   if @region.words.is_empty() { return lists.sum(list => @length_in_block(list)) }
 
   var total = 0
@@ -256,9 +276,11 @@ fn Pool.gather(self, lists: [Handle], edit packed: [u32]) {
 
     length = @length_in_block(list)
     start = Int(list.last_or_zero()) + Int(length > 0) - length
-    if length <= row_words and start + row_words <= words.size and at + row_words <= packed.size {
+    if length <= step_words
+        and start + step_words <= words.size
+        and at + step_words <= packed.size {
       // The lists that follow overwrite the excess.
-      packed[at..at + row_words].copy_from(words[start..start + row_words])
+      packed[at..at + step_words].copy_from(words[start..start + step_words])
     } else {
       packed[at..at + length].copy_from(words[start..start + length])
     }
@@ -267,15 +289,15 @@ fn Pool.gather(self, lists: [Handle], edit packed: [u32]) {
   }
 }
 
-// Makes the new handles of lists that were packed from `first` on. It returns the start and the
-// length of each one that's still to be marked in the index, which the cores can't share.
+// Makes the new handles of lists that were packed from `first` on. It returns the long ones, which
+// are still to be marked in the index, since the cores can't share that.
 fn Pool.fill_handles(
   self,
   lists: [Handle],
   packed: PackedRegion,
   first: Int,
   edit handles: [FrozenHandle],
-) -> List<(u32, u32)> {
+) -> List<LongList> {
   spec loans = @region.loans
   spec is_fair = (every list in lists { @can_locate(list) })
     and 0 <= first
@@ -287,7 +309,7 @@ fn Pool.fill_handles(
 
   claim if is_fair { are_replaced(loans, lists, handles, first, packed, result) }
 
-  var start = first, long_lists = List<(u32, u32)>()
+  var start = first, long_lists = List<LongList>()
   for i, list in lists {
     invariant if is_fair {
       start == first + total_size(loans, lists[..i]) and are_in_order(long_lists, first, start)
@@ -307,7 +329,10 @@ fn Pool.fill_handles(
     }
 
     length = @length_in_block(list)
-    if packed.is_long(length) { long_lists.push((u32(start), u32(length))) }
+    if packed.is_long(length) {
+      long_lists.push(LongList { start: u32(start), length: u32(length) })
+    }
+
     stored = Word.of(:stored(packed.place_of(start, length)))
     handles[i] = FrozenHandle { word: list.word.replaced_if(length > 0, stored) }
     start += length

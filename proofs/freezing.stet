@@ -52,12 +52,14 @@ spec fn are_starts(starts: [Int], loans: Loans, lists: [Handle]) -> Bool {
   }
 }
 
-// Whether these starts and lengths are of lists that lie one after another, within these bounds.
-spec fn are_in_order(spans: [(u32, u32)], first: Int, end: Int) -> Bool {
-  first <= end and every j, (start, length) in spans {
-    first <= start
-      and start + length <= end
-      and every i in 0..j { spans[i].0 + spans[i].1 <= start }
+spec fn LongList.end(self) -> Int { Int(@start) + @length }
+
+// Whether these lists lie one after another, from `first` up to `end`.
+spec fn are_in_order(long_lists: [LongList], first: Int, end: Int) -> Bool {
+  first <= end and every j, list in long_lists {
+    first <= list.start
+      and list.end() <= end
+      and every i in 0..j { long_lists[i].end() <= list.start }
   }
 }
 
@@ -66,15 +68,15 @@ spec fn are_batches_replaced(
   lists: [Handle],
   starts: [Int],
   handles: [FrozenHandle],
-  long_lists: [List<(u32, u32)>],
+  long_lists: [List<LongList>],
   packed: PackedRegion,
 ) -> Bool {
   handles.size == lists.size
     and starts.size == long_lists.size + 1
-    and every k, spans in long_lists {
+    and every k, batch in long_lists {
       (from, to) = (batch_start(k, lists.size), batch_start(k + 1, lists.size))
-      are_in_order(spans, starts[k], starts[k + 1])
-        and are_replaced(loans, lists[from..to], handles[from..to], starts[k], packed, spans)
+      are_in_order(batch, starts[k], starts[k + 1])
+        and are_replaced(loans, lists[from..to], handles[from..to], starts[k], packed, batch)
     }
 }
 
@@ -84,7 +86,7 @@ spec fn are_replaced(
   handles: [FrozenHandle],
   first: Int,
   packed: PackedRegion,
-  long_lists: [(u32, u32)],
+  long_lists: [LongList],
 ) -> Bool {
   every i, list in lists {
     is_replaced(
@@ -99,8 +101,10 @@ spec fn are_replaced(
 }
 
 // Whether the ends of these lists can be found, and none is past `end`.
-spec fn are_marked(spans: [(u32, u32)], packed: PackedRegion, end: Int) -> Bool {
-  every (start, length) in spans { start + length <= end and packed.finds_end(start, length) }
+spec fn are_marked(long_lists: [LongList], packed: PackedRegion, end: Int) -> Bool {
+  every list in long_lists {
+    list.end() <= end and packed.finds_end(list.start, list.length)
+  }
 }
 
 // Whether the handle leads to where its list was packed, once the long lists have been marked.
@@ -110,7 +114,7 @@ spec fn is_replaced(
   start: Int,
   length: Int,
   packed: PackedRegion,
-  long_lists: [(u32, u32)],
+  long_lists: [LongList],
 ) -> Bool {
   word = (handle else FrozenHandle { word: Word.of(:empty) }).word
   if handle is none { return false }
@@ -119,7 +123,7 @@ spec fn is_replaced(
   word.content() is :stored(place)
     and packed.is_place_of(place, start, length)
     and (not packed.is_too_long(length)
-      or any span in long_lists { span.0 == start and span.1 == length })
+      or any long in long_lists { long.start == start and long.length == length })
 }
 
 proof fn total_splits(loans: Loans, lists: [Handle], from: Int, to: Int) {
@@ -189,7 +193,7 @@ proof fn handle_is_right(
   handle: FrozenHandle,
   unmarked: PackedRegion,
   frozen: FrozenPool,
-  spans: [(u32, u32)],
+  long_lists: [LongList],
 ) {
   spec loans = pool.region.loans
 
@@ -200,10 +204,10 @@ proof fn handle_is_right(
     total_size(loans, lists[..i]),
     packed_size(loans, lists[i]),
     unmarked,
-    spans,
+    long_lists,
   )
   require frozen.region.has_same_places(unmarked),
-    are_marked(spans, frozen.region, unmarked.words.size)
+    are_marked(long_lists, frozen.region, unmarked.words.size)
 
   claim frozen.holds(handle, pool.entries(lists[i]))
 
@@ -218,7 +222,7 @@ proof fn handles_are_right(
   lists: [Handle],
   starts: [Int],
   handles: [FrozenHandle],
-  long_lists: [List<(u32, u32)>],
+  long_lists: [List<LongList>],
   unmarked: PackedRegion,
   frozen: FrozenPool,
 ) {
@@ -229,7 +233,7 @@ proof fn handles_are_right(
     unmarked.words == pool.end_to_end(lists)
   require are_batches_replaced(loans, lists, starts, handles, long_lists, unmarked)
   require frozen.region.has_same_places(unmarked)
-  require every spans in long_lists { are_marked(spans, frozen.region, unmarked.words.size) }
+  require every batch in long_lists { are_marked(batch, frozen.region, unmarked.words.size) }
 
   claim every i, list in lists { frozen.holds(handles[i], pool.entries(list)) }
 
