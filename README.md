@@ -159,7 +159,7 @@ These are proved of the pool's own calls, for any number of lists of any length,
 - **Reading a list never panics or hangs,** before or after the freeze.
 - **The freeze keeps each list's values and order,** and each frozen handle leads to its own list, however long that is. The frozen region has just the entries that don't fit in a handle, end to end.
 
-The claims are on the calls in listpool.stet and whole_lists.stet, in the terms that promises.stet and sets.stet define, and proved.stet has those about several calls. soundness.stet says what the allocator keeps true.
+The claims are on the calls in listpool.stet and whole_lists.stet, in the terms that proofs/terms defines, and proved.stet has those about several calls.
 
 The proofs stop here:
 - **"Near its limit" doesn't mean that the pool is full.** It means that the region can't grow by another page, or by eight bytes for each entry that the list would have or reserve room for. The region includes its free blocks, and never shrinks. So once it has reached its limit, the proofs let the pool refuse any new block, or leave a short list in a large one, however many lists you've cleared.

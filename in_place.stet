@@ -1,6 +1,6 @@
 // Changes a list's entries where they are. These know nothing of blocks, so one that drops entries
 // moves the rest to the front and returns how many those are.
-import ./sets
+import ./proofs/terms/sets
 
 // Asks about each value once, first to last.
 pub fn filter(edit values: [u32], keep: fn(u32) -> Bool) -> Size {

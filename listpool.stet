@@ -10,14 +10,15 @@
 
 pub module
 
-part freezing, placement, promises, whole_lists, proofs/freezing
+part freezing, placement, whole_lists
+part proofs/terms/listpool, proofs/lemmas/freezing, proofs/lemmas/listpool
 
 import parallel
 import ./handle_word { Word, all_ones_if }
 import ./in_place
 import ./packed_region { PackedRegion }
+import ./proofs/terms/sets
 import ./region { Block, Loans, Region }
-import ./sets
 import ./size_class { Length }
 
 // The most that a handle can address, which is 4 KiB short of 8 GiB.

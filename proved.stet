@@ -1,7 +1,7 @@
 // Laws about several calls, and about reading. This file is only here for its proofs, and users
 // can't import it.
 import ./listpool { ByteLimit, FrozenHandle, FrozenPool, Full, Handle, Pool }
-import ./sets
+import ./proofs/terms/sets
 
 // The pool's other claims are about calls that return. Reading one of its own lists always does.
 pub fn read_list(pool: Pool, list: Handle) -> (Size, Size) {

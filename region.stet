@@ -14,7 +14,8 @@
 //   those from the rest.
 // - A *row* is any spare pages that lie side by side. It becomes a run when a class takes it.
 
-part page_table, reclaiming, soundness, stock, proofs/reclaiming, proofs/region
+part page_table, reclaiming, stock
+part proofs/terms/region, proofs/lemmas/reclaiming, proofs/lemmas/region
 
 import ./size_class { SizeClass }
 import ./spare_pages { SparePages }

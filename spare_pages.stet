@@ -1,7 +1,7 @@
 // Keeps track of the pages that no size class has, and finds the first row of them that's long
 // enough. That takes time for the logarithm of the number of pages, however they're scattered.
 
-part proofs/spare_pages
+part proofs/lemmas/spare_pages
 
 // Every page is spare until it's taken, including those that the region hasn't grown to yet.
 pub type SparePages {

@@ -17,6 +17,15 @@ proof fn block_is_in_run(runs: [Block], block: Block) {
   mask_facts(block.mask, block.start)
 }
 
+// What a sound region's user can rely on, at any address in a block that's in use.
+pub proof fn lent_block_is_whole(region: Region, address: Int) {
+  require region.is_sound()
+
+  claim if region.lent_at(address) is some(block) { block.has(address) and region.has_lent(block) }
+
+  if region.lent_at(address) is some(block) { block_is_in_run(region.pages.runs, block) }
+}
+
 proof fn mask_facts(mask: u32, start: u32) {
   require is_mask(mask)
 
@@ -38,7 +47,7 @@ spec fn has_same_size(before: Region, after: Region) -> Bool {
   after.words.size == before.words.size and after.word_limit == before.word_limit
 }
 
-// Whether a change left all but these parts of the region alone.
+// Whether a change left the runs, the region's size and the spare pages as they were.
 spec fn has_same_pages(before: Region, after: Region) -> Bool {
   after.pages.runs == before.pages.runs
     and has_same_size(before, after)

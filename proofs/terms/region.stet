@@ -54,9 +54,14 @@ pub spec fn Region.has_lent(self, block: Block) -> Bool {
     and every address in Int(block.start)..block.end() { @lent_at(address) == block }
 }
 
-// Whether the region is within its limit, the page tables describe the blocks that are in use, and
-// no block is both free and in use, or free twice. Only releasing a block that isn't in use can
-// make this false.
+// Whether all of these hold. Only releasing a block that isn't in use can make one false.
+// - The region has the words for all of its pages, and is within its limit.
+// - The page table is made of whole runs, and describes every block that's in use or free.
+// - No block is both free and in use, or free twice.
+// - A spare page has no block that's in use or free, and the tree of spare pages is up to date.
+// - The counts of the blocks in use are right, in all and for each page.
+//
+// It says nothing of a Stock's two counts, which only decide when to sweep.
 pub spec fn Region.is_sound(self) -> Bool {
   @mapped_words() <= @words.size <= @word_limit and @has_sound_tables()
 }
@@ -74,15 +79,6 @@ pub spec fn Region.has_sound_tables(self) -> Bool {
 // Whether the region is just like a new one, but for the words that it has kept.
 pub spec fn Region.is_fresh(self) -> Bool {
   identical(self, Region { words: @words, word_limit: @word_limit, loans: @loans })
-}
-
-// What a sound region's user can rely on, at any address in a block that's in use.
-pub proof fn lent_block_is_whole(region: Region, address: Int) {
-  require region.is_sound()
-
-  claim if region.lent_at(address) is some(block) { block.has(address) and region.has_lent(block) }
-
-  if region.lent_at(address) is some(block) { block_is_in_run(region.pages.runs, block) }
 }
 
 // Whether the limit leaves too little room for the region to grow by a block of this capacity.
