@@ -12,6 +12,41 @@ spec fn are_tracked(pool: Pool, lists: [Handle], plain: [List<u32>]) -> Bool {
     }
 }
 
+// A call that changes one list keeps each of these that didn't share its block.
+proof fn all_others_are_kept(before: Pool, after: Pool, was: Handle, now: Handle, lists: [Handle]) {
+  require after.has_changed_only(before, was, now), every list in lists { before.owns(list) }
+
+  claim every list in lists {
+    if before.are_apart(list, was) { after.has_kept(before, list) and after.are_apart(list, now) }
+  } by {
+    listpool.others_are_kept(before, after, was, now, list)
+  }
+}
+
+// So does a call that changes two.
+proof fn all_thirds_are_kept(
+  before: Pool,
+  after: Pool,
+  was: Handle,
+  other_was: Handle,
+  now: Handle,
+  other_now: Handle,
+  lists: [Handle],
+) {
+  require after.has_changed_two(before, was, other_was, now, other_now)
+  require every list in lists { before.owns(list) }
+
+  claim every list in lists {
+    if before.are_apart(list, was) and before.are_apart(list, other_was) {
+      after.has_kept(before, list)
+        and after.are_apart(list, now)
+        and after.are_apart(list, other_now)
+    }
+  } by {
+    listpool.thirds_are_kept(before, after, was, other_was, now, other_now, list)
+  }
+}
+
 fn make_call(
   edit pool: Pool,
   edit lists: List<Handle>,
@@ -37,40 +72,20 @@ fn make_call(
   match call {
     :list_of(values) => {
       lists.push(pool.list_of(values))
-      prove every list in were {
-        pool.has_kept(before, list) and pool.are_apart(list, lists[were.size])
-      } by {
-        listpool.others_are_kept(before, pool, Handle.empty(), lists[were.size], list)
-      }
+      proof all_others_are_kept(before, pool, Handle.empty(), lists[were.size], were)
     }
     :change(i, change) => {
       make_change(edit pool, edit lists[i], change)
-      prove every k, list in were {
-        k == i or (pool.has_kept(before, list) and pool.are_apart(list, lists[i]))
-      } by {
-        listpool.others_are_kept(before, pool, were[i], lists[i], list)
-      }
+      proof all_others_are_kept(before, pool, were[i], lists[i], were)
     }
     :split(i, at) => {
       tail = pool.split(edit lists[i], at)
-      prove every k, list in were {
-        k == i
-          or (pool.has_kept(before, list)
-            and pool.are_apart(list, lists[i])
-            and pool.are_apart(list, tail))
-      } by {
-        listpool.thirds_are_kept(before, pool, were[i], Handle.empty(), lists[i], tail, list)
-      }
-
+      proof all_thirds_are_kept(before, pool, were[i], Handle.empty(), lists[i], tail, were)
       lists.push(tail)
     }
     :join(i, j) => {
       lists.edit_two(i, j, (edit list, edit other) => pool.join(edit list, edit other))
-      prove every k, list in were {
-        k == i or k == j or (pool.has_kept(before, list) and pool.are_apart(list, lists[i]))
-      } by {
-        listpool.thirds_are_kept(before, pool, were[i], were[j], lists[i], lists[j], list)
-      }
+      proof all_thirds_are_kept(before, pool, were[i], were[j], lists[i], lists[j], were)
     }
     :combine(i, set_call, j) => {
       lists.edit_two(
@@ -78,11 +93,7 @@ fn make_call(
         j,
         (edit list, edit other) => make_set_call(edit pool, edit list, set_call, other),
       )
-      prove every k, list in were {
-        k == i or (pool.has_kept(before, list) and pool.are_apart(list, lists[i]))
-      } by {
-        listpool.others_are_kept(before, pool, were[i], lists[i], list)
-      }
+      proof all_others_are_kept(before, pool, were[i], lists[i], were)
     }
   }
 }

@@ -19,11 +19,7 @@ pub fn keeps_reserved_room(
   spec before = pool
   spec were = lists
   room = pool.reserve(edit lists[i], more)
-  prove every k, list in were {
-    k == i or (pool.has_kept(before, list) and pool.are_apart(list, lists[i]))
-  } by {
-    listpool.others_are_kept(before, pool, were[i], lists[i], list)
-  }
+  proof all_others_are_kept(before, pool, were[i], lists[i], were)
 
   spec var plain: List<List<u32>> = at_first
   spec longest = plain[i].size + room
