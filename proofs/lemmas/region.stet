@@ -105,6 +105,7 @@ proof fn counting_is_right(before: Region, after: Region, block: Block, change: 
   prove every page, count in after.pages.lent_counts {
     count == count_lent(after.loans, page * page_words, (page + 1) * page_words)
   } by {
+    // Only the page that has the block's start counts a change.
     count_changes_at(before.loans, after.loans, at, page * page_words, (page + 1) * page_words)
   }
 }
