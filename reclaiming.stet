@@ -82,7 +82,9 @@ fn Region.sweep(edit self, class: SizeClass) {
     }
 
     page = start / page_words
-    if start % page_words == 0 and @pages.is_idle(start) { @spare.add(page, page + 1) }
+
+    // Few pages are idle, so testing that first gives a branch that's easy to predict.
+    if @pages.is_idle(start) and start % page_words == 0 { @spare.add(page, page + 1) }
   }
 
   @stocks[class].remove_idle_runs(@pages)
@@ -94,8 +96,9 @@ fn Region.break_up_all(edit self) {
   claim @is_like(old self)
   claim if (old self).is_sound() { @is_sound() }
 
-  for class in page_class + 1..=size_class.max_class {
-    while not @stocks[class].free.is_empty() { @break_up_last(class) }
+  first = page_class + 1
+  while @stocks[first..].find_where(stock => not stock.free.is_empty()) is some(at) {
+    @break_up_last(first + at)
   }
 }
 

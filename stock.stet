@@ -34,8 +34,9 @@ fn Stock.add_run(edit self, run: Block) {
   @idle_count += 1
 }
 
-// Gives up the blocks of every idle run.
-fn Stock.remove_idle_runs(edit self, pages: PageTable) {
+// Gives up the blocks of every idle run. It's inline so that `sweep`, which has just looked up the
+// same pages, needs no guards here.
+inline fn Stock.remove_idle_runs(edit self, pages: PageTable) {
   @free.retain(start => not pages.is_idle(start))
   @idle_count = 0
   @release_count = 0
