@@ -1,5 +1,5 @@
 // Finds the definitions that reach each node of a control-flow graph, and then copies the sets to a
-// new pool, which leaves behind the blocks that they outgrew. The README shows both functions.
+// new pool, which leaves behind the blocks that they outgrew.
 import listpool { Handle, Pool }
 
 // Each node's set takes in those of the nodes that lead to it, until none changes.

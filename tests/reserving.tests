@@ -119,7 +119,7 @@ test "freezing leaves none of the reserved room" {
   expect handles.map(list => copy frozen.values(list)) == model and frozen.region_bytes() == 16
 }
 
-// The README shows this function.
+// Loads a whole list or none of it. An empty list gets no room, so one entry goes in first.
 fn load_node(edit pool: Pool, count: Size, next_edge: fn() -> u32) -> Handle {
   if count == 0 { return Handle.empty() }
   var edges = pool.list_of([next_edge()])
