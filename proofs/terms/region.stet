@@ -37,12 +37,12 @@ pub spec fn Block.has(self, address: Int) -> Bool { @start <= address < @end() }
 // What a short mask tells of the block that has this address.
 pub spec fn Block.is_found_by(self, address: u32, mask: u32) -> Bool {
   is_last = Int(address) + 1 == @end()
-  ends_row = (Int(address) + 1) & mask == 0
+  ends_at_mask = (Int(address) + 1) & mask == 0
   mask == min(@mask, large_mask)
     and if mask == large_mask {
-      ends_row or not is_last
+      ends_at_mask or not is_last
     } else {
-      ends_row == is_last and address & ~mask == @start and address & mask == address - @start
+      ends_at_mask == is_last and address & ~mask == @start and address & mask == address - @start
     }
 }
 
