@@ -58,7 +58,7 @@ fn fill_among_scattered_pages() {
 }
 
 // Replaces all the lists in a full pool by lists of another size, trying for more after each clear.
-// It takes a second at most, and leaves the pool empty.
+// It leaves the pool empty. The slowest of these take one or two seconds.
 fn turn_over(edit pool: Pool, old_size: Size, new_size: Size, order: Order) {
   var lists = fill(edit pool, old_size, only_reserves: true)
   check_time("going from lists of {old_size} to lists of {new_size}, {order}", 5s, budget => {
