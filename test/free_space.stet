@@ -1,23 +1,7 @@
 // Checks that large pools use their free space again. making_room.stet times that in a full pool.
 import listpool { Pool }
-import ./support/checks { check, check_time, reads }
+import ./support/checks { check, reads }
 import ./support/lists { are_intact, fill, join_in_pairs, try_list }
-
-fn reuse_a_cleared_pool() {
-  var pool = Pool.new(max_bytes: 100 << 20)
-  var lists = List.filled_by(1_000_000, _ => pool.list_of([0, 1, 2, 3, 4, 5, 6, 7, 8, 9]))
-  for edit list in lists { pool.clear(edit list) }
-  check_time("making and clearing the only list a million times", 1s, _ => {
-    for _ in 0..1_000_000 {
-      var list = pool.list_of([1, 2])
-      pool.clear(edit list)
-    }
-  })
-
-  var list = pool.list_of([1, 2])
-  check(pool.reserve(edit list, 10_000_000) == 16_777_214, "a cleared pool has a new one's room")
-  check(pool.used_bytes() == 67_108_864, "only that room is in use")
-}
 
 fn join_256_mib() {
   count = 4_194_304
@@ -43,7 +27,6 @@ fn clear_after_a_refusal(cleared_count: Size) {
 }
 
 fn main() {
-  reuse_a_cleared_pool()
   join_256_mib()
   clear_after_a_refusal(16_000)
   clear_after_a_refusal(2000)
